@@ -1,0 +1,86 @@
+// Judges an answer twice: once for its digits, and once for its decimal point.
+import ./number { Digits, Number }
+
+// The tolerances, in thousandths. A column of the magnified view is 1.15 thousandths, so full marks
+// allow five columns: one for each of two settings and a reading, and two for rounding that
+// reading to three digits.
+const good_tolerance = 6
+const close_tolerance = 20
+
+pub table Reading | half_marks: Int {
+  good            | 2
+  close           | 1
+  misread         | 0
+}
+
+pub data Grade {
+  reading: Reading,
+  // How many powers of ten too large the answer is. It's negative if the answer is too small.
+  places_off: Int,
+}
+
+pub fn Grade.is_decimal_right(self) -> Bool { @places_off == 0 }
+
+pub fn judge(answer: Number, truth: Number) -> Grade {
+  // An answer that's near the truth earns its marks, even across a power of ten.
+  claim if is_between(answer, truth, 994, 1006) { result.reading is :good }
+  claim if is_between(answer, truth, 980, 1020) { result.reading is not :misread }
+  claim if is_between(answer, truth, 500, 2000) { result.is_decimal_right() }
+
+  // No other answer does.
+  claim if result.is_decimal_right() {
+    is_between(answer, truth, 200, 5000)
+      and (result.reading is :misread or is_between(answer, truth, 980, 1020))
+      and (result.reading is not :good or is_between(answer, truth, 994, 1006))
+  }
+
+  Grade {
+    reading: judge_digits(answer.digits, truth.digits),
+    places_off: answer.exponent + carry(answer.digits, truth.digits) - truth.exponent,
+  }
+}
+
+// Moving an answer's point leaves its reading grade alone, and is counted place for place.
+pub proof fn grades_are_separate(answer: Number, moved: Number, truth: Number) {
+  require moved.digits == answer.digits
+  claim judge(moved, truth).reading == judge(answer, truth).reading
+  claim judge(moved, truth).places_off - judge(answer, truth).places_off
+    == moved.exponent - answer.exponent
+}
+
+pub fn judge_digits(answer: Digits, truth: Digits) -> Reading {
+  (given, wanted) = side_by_side(answer, truth)
+  error = (given - wanted).abs() * 1000
+  if error <= good_tolerance * wanted { return :good }
+  if error <= close_tolerance * wanted { :close } else { :misread }
+}
+
+// How far the digits are above the true ones, wherever the point is.
+pub fn percent_error(answer: Digits, truth: Digits) -> F64 {
+  (given, wanted) = side_by_side(answer, truth)
+  100.0 * F64(given - wanted) / F64(wanted)
+}
+
+// The two ends of a scale are the same place, so 9-9-9 is just below 1-0-0-1. This is 1 if the
+// answer fell short of a power of ten that the truth passed, and -1 the other way around. Only
+// digits within a factor of two across the end count, so that a wild reading is compared as it
+// stands and its decimal point is judged by its order of magnitude.
+fn carry(answer: Digits, truth: Digits) -> Int {
+  if answer >= 5 * truth { 1 } else if truth >= 5 * answer { -1 } else { 0 }
+}
+
+fn side_by_side(answer: Digits, truth: Digits) -> (Int, Int) {
+  match carry(answer, truth) {
+    1 => (answer, truth * 10)
+    -1 => (answer * 10, truth)
+    else => (answer, truth)
+  }
+}
+
+// Whether answer / truth is from `low` to `high` thousandths, for bounds between 0.1 and 10.
+spec fn is_between(answer: Number, truth: Number, low: Int, high: Int) -> Bool {
+  gap = answer.exponent - truth.exponent
+  given = if gap == 1 { answer.digits * 10 } else { answer.digits }
+  wanted = if gap == -1 { truth.digits * 10 } else { truth.digits }
+  -1 <= gap <= 1 and low * wanted <= 1000 * given <= high * wanted
+}
