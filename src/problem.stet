@@ -1,0 +1,73 @@
+// The problems that are set, and how one of a given kind is made.
+import random { Rng }
+import ./number { Digits, Number }
+
+pub type Problem = product(Number, Number) | quotient(Number, Number) | root(Number)
+
+pub table Operation | topic: Str {
+  product           | "products"
+  quotient          | "quotients"
+  root              | "square roots"
+}
+
+// The part of D where the answer is read. Each is divided differently.
+pub table Zone | topic: Str {
+  low          | "reading from 1 to 2"
+  middle       | "reading from 2 to 4"
+  high         | "reading from 4 to 10"
+}
+
+// How far the numbers are from 1, which is what makes the point hard to place. The columns are the
+// least and greatest exponents of the two operands.
+pub table Magnitude | topic: Str                      | first: (Int, Int) | second: (Int, Int) {
+  plain             | "the point in everyday numbers" | (0, 1)            | (0, 1)
+  large             | "the point in large numbers"    | (2, 4)            | (0, 1)
+  small             | "the point in small numbers"    | (-3, -1)          | (-2, 1)
+}
+
+pub data Kind { operation: Operation, zone: Zone, magnitude: Magnitude }
+
+pub fn Problem.answer(self) -> Number {
+  match self {
+    :product(a, b) => a.times(b)
+    :quotient(a, b) => a.divided_by(b)
+    :root(a) => a.square_root()
+  }
+}
+
+pub Problem is Shown {
+  fn text(self) -> Text {
+    match self {
+      :product(a, b) => "{a} × {b}"
+      :quotient(a, b) => "{a} ÷ {b}"
+      :root(a) => "√{a}"
+    }
+  }
+}
+
+// Draws problems until one's answer is in the right zone, as about one in three is.
+pub fn Kind.draw(self, edit rng: Rng) -> Problem {
+  loop {
+    first = draw_operand(edit rng, @magnitude.first)
+    second = draw_operand(edit rng, @magnitude.second)
+    problem: Problem = match @operation {
+      :product => :product(first, second)
+      :quotient => :quotient(first, second)
+      :root => :root(first)
+    }
+
+    if first.digits != second.digits and zone_of(problem.answer().digits) == @zone {
+      return problem
+    }
+  }
+}
+
+// Three digits from 1.01 to 9.99, spread evenly along the scale.
+fn draw_operand(edit rng: Rng, exponents: (Int, Int)) -> Number {
+  whole = (101.0 * (999.5 / 101.0).pow(rng.float())).to_int(101, 999) else panic("it's in range")
+  Number(whole, rng.between(exponents.0, exponents.1) - 2)
+}
+
+fn zone_of(digits: Digits) -> Zone {
+  if digits < 2 * number.one { :low } else if digits < 4 * number.one { :middle } else { :high }
+}

@@ -1,0 +1,34 @@
+import ./helpers { written }
+
+test "each problem is written with its sign, and has its answer" {
+  product = Problem.product(written("23.4"), written("0.0317"))
+  expect "{product}" == "23.4 × 0.0317" and product.answer() == written("0.74178")
+  quotient = Problem.quotient(written("100"), written("0.8"))
+  expect "{quotient}" == "100 ÷ 0.8" and quotient.answer() == written("125")
+  root = Problem.root(written("0.4"))
+  expect "{root}" == "√0.4" and root.answer() == written("0.632455")
+}
+
+test "a problem is of the kind that was asked for" (kind: Kind, seed: u32) {
+  var rng = random.new(seed)
+  problem = kind.draw(edit rng)
+  (operation, operands): (Operation, List<Number>) = match problem {
+    :product(a, b) => (:product, [a, b])
+    :quotient(a, b) => (:quotient, [a, b])
+    :root(a) => (:root, [a])
+  }
+
+  expect operation == kind.operation
+  expect operands.all(operand => operand.rounded(3) == operand and operand.digits != 100_000)
+  expect match kind.zone {
+    :low => problem.answer().digits is 100_000..=199_999
+    :middle => problem.answer().digits is 200_000..=399_999
+    :high => problem.answer().digits is 400_000..=999_999
+  }
+
+  expect match kind.magnitude {
+    :plain => operands[0].exponent is 0..=1
+    :large => operands[0].exponent >= 2
+    :small => operands[0].exponent < 0
+  }
+}
