@@ -12,17 +12,17 @@ pub table Operation | topic: Str {
 
 // The part of D where the answer is read. Each is divided differently.
 pub table Zone | topic: Str {
-  low          | "reading from 1 to 2"
-  middle       | "reading from 2 to 4"
-  high         | "reading from 4 to 10"
+  low          | "reading 1–2"
+  middle       | "reading 2–4"
+  high         | "reading 4–10"
 }
 
 // How far the numbers are from 1, which is what makes the point hard to place. The columns are the
 // least and greatest exponents of the two operands.
-pub table Magnitude | topic: Str                      | first: (Int, Int) | second: (Int, Int) {
-  plain             | "the point in everyday numbers" | (0, 1)            | (0, 1)
-  large             | "the point in large numbers"    | (2, 4)            | (0, 1)
-  small             | "the point in small numbers"    | (-3, -1)          | (-2, 1)
+pub table Magnitude | topic: Str                   | first: (Int, Int) | second: (Int, Int) {
+  plain             | "the point in plain numbers" | (0, 1)            | (0, 1)
+  large             | "the point in large numbers" | (2, 4)            | (0, 1)
+  small             | "the point in small numbers" | (-3, -1)          | (-2, 1)
 }
 
 pub data Kind { operation: Operation, zone: Zone, magnitude: Magnitude }

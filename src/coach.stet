@@ -1,0 +1,89 @@
+// Tracks the learner's weak spots, and leans the next problem toward them.
+import random { Rng }
+import ./grade { Grade }
+import ./problem { Kind, Magnitude, Operation, Zone }
+
+// Every topic has this weight besides its weakness, so the weakest is at most five times as likely
+// as another.
+const base_weight = 25
+
+// A topic that's at least this weak is named as a weak spot.
+const weak_enough_to_name = 30
+
+// A running average of how often a topic is missed, as a percentage.
+type Weakness = Int where 0 <= it <= 100
+
+// Three topics, one of which is in every problem.
+type Topics { weakness: [Weakness; 3] = [0; 3] }
+type Slot = Int where 0 <= it < 3
+
+pub type Coach {
+  operations: Topics = Topics {},
+  zones: Topics = Topics {},
+  magnitudes: Topics = Topics {},
+}
+
+pub fn Coach.new() -> Coach { Coach {} }
+
+// A reading error counts against the zone, a decimal error against the magnitude, and either
+// against the operation.
+pub fn Coach.record(edit self, kind: Kind, marks: Grade) {
+  is_misread = marks.reading is not :good
+  is_misplaced = not marks.is_decimal_right()
+  @zones.record(Int(kind.zone), is_misread)
+  @magnitudes.record(Int(kind.magnitude), is_misplaced)
+  @operations.record(Int(kind.operation), is_misread or is_misplaced)
+}
+
+pub fn Coach.choose(self, edit rng: Rng) -> Kind {
+  Kind {
+    operation: Operation.all[@operations.choose(edit rng)],
+    zone: Zone.all[@zones.choose(edit rng)],
+    magnitude: Magnitude.all[@magnitudes.choose(edit rng)],
+  }
+}
+
+// Names the weakest operation, zone and magnitude, leaving out any that's going well.
+pub fn Coach.weak_spots(self) -> List<Text> {
+  var names = List<Text>()
+  if @operations.weakest() is some(slot) { names.push(Operation.all[slot].topic) }
+  if @zones.weakest() is some(slot) { names.push(Zone.all[slot].topic) }
+  if @magnitudes.weakest() is some(slot) { names.push(Magnitude.all[slot].topic) }
+  names
+}
+
+fn Topics.record(edit self, slot: Slot, is_miss: Bool) {
+  // A miss adds to a topic's weight and a success takes from it, until it's at its limit.
+  claim if is_miss {
+    @weight(slot) > (old self).weight(slot) or @weakness[slot] == 100
+  }
+
+  claim if not is_miss {
+    @weight(slot) < (old self).weight(slot) or @weakness[slot] == 0
+  }
+
+  claim every other in 0..3 { other == slot or @weight(other) == (old self).weight(other) }
+
+  before = @weakness[slot]
+  @weakness[slot] = if is_miss { (before + 101) / 2 } else { before * 2 / 3 }
+}
+
+fn Topics.weight(self, slot: Slot) -> Int { base_weight + @weakness[slot] }
+
+fn Topics.total_weight(self) -> Int {
+  // No topic's share falls below one in eleven.
+  claim every slot in 0..3 { 11 * @weight(slot) >= result }
+
+  @weight(0) + @weight(1) + @weight(2)
+}
+
+// A lottery, in which each topic holds as many tickets as its weight.
+fn Topics.choose(self, edit rng: Rng) -> Slot {
+  ticket = rng.below(@total_weight())
+  if ticket < @weight(0) { 0 } else if ticket < @weight(0) + @weight(1) { 1 } else { 2 }
+}
+
+fn Topics.weakest(self) -> Slot? {
+  slot = try @weakness.find_max_by(weakness => weakness)
+  if @weakness[slot] >= weak_enough_to_name { slot } else { none }
+}

@@ -1,0 +1,57 @@
+const perfect = Grade { reading: :good, places_off: 0 }
+const misread = Grade { reading: :close, places_off: 0 }
+const misplaced = Grade { reading: :good, places_off: -1 }
+const small_root = Kind { operation: :root, zone: :middle, magnitude: :small }
+
+fn after(kind: Kind, grades: [Grade]) -> Coach {
+  var coach = Coach.new()
+  for marks in grades { coach.record(kind, marks) }
+  coach
+}
+
+// The percentages of problems that share the operation, the zone and the magnitude of `kind`.
+fn shares(coach: Coach, kind: Kind) -> [Int; 3] {
+  var rng = random.new(1), counts = [0; 3]
+  for _ in 0..10_000 {
+    chosen = coach.choose(edit rng)
+    if chosen.operation == kind.operation { counts[0] += 1 }
+    if chosen.zone == kind.zone { counts[1] += 1 }
+    if chosen.magnitude == kind.magnitude { counts[2] += 1 }
+  }
+
+  [counts[0] / 100, counts[1] / 100, counts[2] / 100]
+}
+
+fn is_near(found: [Int; 3], expected: [Int; 3]) -> Bool {
+  [0, 1, 2].all(at => (found[at] - expected[at]).abs() <= 2)
+}
+
+test "at first, all topics are as likely" {
+  expect is_near(shares(Coach.new(), small_root), [33, 33, 33])
+  expect Coach.new().weak_spots().is_empty()
+}
+
+test "a miss brings back the topics that it's about" {
+  at = each(0..3)
+  kind = Kind { operation: Operation.all[at], zone: Zone.all[at], magnitude: Magnitude.all[at] }
+  expect is_near(shares(after(kind, [misread]), kind), [60, 60, 33])
+  expect is_near(shares(after(kind, [misplaced]), kind), [60, 33, 60])
+}
+
+test "weak spots are named" {
+  expect after(small_root, [misread]).weak_spots() == ["square roots", "reading 2–4"]
+  expect after(small_root, [misplaced]).weak_spots()
+    == ["square roots", "the point in small numbers"]
+}
+
+test "a weak spot fades with success" {
+  expect after(small_root, [misread, perfect, perfect]).weak_spots().is_empty()
+  mended = after(small_root, [misread] + List.filled(10, perfect))
+  expect is_near(shares(mended, small_root), [33, 33, 33])
+}
+
+test "other topics still come up after any run of misses" {
+  coach = after(small_root, List.filled(1000, Grade { reading: :misread, places_off: 2 }))
+  other = Kind { operation: :product, zone: :high, magnitude: :large }
+  expect is_near(shares(coach, other), [14, 14, 14])
+}
