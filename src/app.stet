@@ -1,9 +1,94 @@
 // A practice session, and what the learner can do in it. This module knows nothing about the
 // screen.
+import random { Rng }
+import ./coach { Coach }
+import ./grade { Grade }
+import ./number { Number }
+import ./problem { Kind, Problem }
 import ./rule { Part, Rule }
+import ./score { Score }
 
-pub type App { pub readonly setting: Rule = Rule {} }
+// One problem, and the learner's work on it.
+pub data Round {
+  kind: Kind,
+  problem: Problem,
+  setting: Rule = Rule {},
+  typed: Text = "",
+  // Whether Enter was just pressed with no number to grade.
+  was_refused: Bool = false,
+  verdict: Verdict? = none,
+}
 
-pub fn App.new() -> App { App {} }
+pub data Verdict { answer: Number, grade: Grade, slip: Slip? }
 
-pub fn App.push(edit self, part: Part, steps: Int) { @setting.push(part, steps) }
+// What probably went wrong with the digits.
+pub type Slip = wrong_half | reading | setting
+
+pub type App {
+  rng: Rng,
+  pub readonly coach: Coach,
+  pub readonly round: Round,
+  pub readonly round_number: Int = 1,
+  pub readonly score: Score = Score.new(),
+}
+  // Every problem that has been answered counts exactly once.
+  claim @score.answered == if @round.verdict is none { @round_number - 1 } else { @round_number }
+
+pub fn App.new(seed: i128) -> App {
+  var rng = random.new(seed)
+  fresh = Coach.new()
+  round = deal(fresh, edit rng)
+  App { rng, coach: fresh, round }
+}
+
+pub fn App.push(edit self, part: Part, steps: Int) { @round.setting.push(part, steps) }
+
+// Adds a digit to the answer, or its point if it has none yet.
+pub fn App.type_char(edit self, char: Char) {
+  if @round.verdict is not none or (char == '.' and @round.typed.has('.')) { return }
+  @round.typed.push_char(char)
+  @round.was_refused = false
+}
+
+pub fn App.erase_char(edit self) {
+  if @round.verdict is none { _ = @round.typed.pop() }
+}
+
+pub fn App.submit(edit self) {
+  if @round.verdict is not none { return }
+  answer = number.parse(@round.typed) else {
+    @round.was_refused = true
+    return
+  }
+
+  marks = grade.judge(answer, @round.problem.answer())
+  slip: Slip? = if marks.reading is :good { none } else { @round.slip_behind(answer) }
+  @round.verdict = Verdict { answer, grade: marks, slip }
+  @score.add(marks)
+  @coach.record(@round.kind, marks)
+}
+
+pub fn App.next_problem(edit self) {
+  if @round.verdict is none { return }
+  @round = deal(@coach, edit @rng)
+  @round_number += 1
+}
+
+fn deal(chooser: Coach, edit rng: Rng) -> Round {
+  kind = chooser.choose(edit rng)
+  Round { kind, problem: kind.draw(edit rng) }
+}
+
+fn Round.slip_behind(self, answer: Number) -> Slip {
+  if @problem is :root(radicand) {
+    other_root = radicand.times(Number(10, 0)).square_root()
+    if grade.judge_digits(answer.digits, other_root.digits) is not :misread { return :wrong_half }
+  }
+
+  shown = @setting.reading(:d) else panic("the hairline is always over D")
+  if grade.judge_digits(shown.digits, @problem.answer().digits) is :good {
+    :reading
+  } else {
+    :setting
+  }
+}

@@ -10,7 +10,11 @@ import ./app { App }
 import ./view
 
 // Practice products, quotients and square roots on a slide rule.
-data Options is cli.Cli {}
+data Options {
+  seed: Int?,  // start from this number, to get the same problems again
+}
+
+Options is cli.Cli { seed as "--seed N" }
 
 // How long the program has to finish after a signal such as SIGTERM.
 const time_to_stop = 5s
@@ -29,8 +33,8 @@ fn run_on_screen(edit app: App) -> ui.Ending {
 }
 
 fn main() -> u8 {
-  _ = cli.read<Options>("slide-rule") catch e { return cli.report(e) }
-  var app = App.new()
+  options = cli.read<Options>("slide-rule") catch e { return cli.report(e) }
+  var app = App.new(options.seed else Random.below(Int.max_value()))
   ending = run_on_screen(edit app) catch e {
     return io.report(1, "slide-rule: can't use the terminal: {e}")
   }

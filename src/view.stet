@@ -59,7 +59,7 @@ fn practice(edit app: App, columns: Size) {
   ui.label(" Slide Rule Practice", style: strong)
   ui.spacer()
   ui.canvas(height: :fixed(drawing.whole_rows), (edit frame) => {
-    drawing.draw_whole(edit frame, app.setting)
+    drawing.draw_whole(edit frame, app.round.setting)
   })
 
   ui.spacer()
@@ -67,7 +67,7 @@ fn practice(edit app: App, columns: Size) {
   margin = max(columns - max_lens_columns, 0) / 2
   ui.column(padding: (margin, 0), () => {
     ui.canvas(height: :fixed(drawing.lens_rows), (edit frame) => {
-      drawing.draw_lens(edit frame, app.setting)
+      drawing.draw_lens(edit frame, app.round.setting)
     })
   })
 

@@ -4,7 +4,7 @@ import ./rule { Rule }
 type Desk { app: App, session: ui.Session }
 
 fn Desk.new(size: (Int, Int) = (80, 24)) -> Desk {
-  var desk = Desk { app: App.new(), session: ui.Session.new(size) }
+  var desk = Desk { app: App.new(1), session: ui.Session.new(size) }
   _ = desk.screen()
   desk
 }
@@ -22,7 +22,7 @@ fn Desk.press(edit self, keys: Str) {
 fn setting_after(keys: Str) -> Rule {
   var desk = Desk()
   desk.press(keys)
-  desk.app.setting
+  desk.app.round.setting
 }
 
 test "single keys move the slide in three sizes of step" {
@@ -43,7 +43,7 @@ test "a window that's too small says so, and keeps the setting" {
   expect desk.screen().contains("Enlarge the window")
   desk.press("L")
   desk.session.resize((68, 22))
-  expect desk.screen().contains("magnified") and desk.app.setting == Rule { cursor: 100 }
+  expect desk.screen().contains("magnified") and desk.app.round.setting == Rule { cursor: 100 }
 }
 
 test "a screen of any size can be drawn" (columns: u8, rows: u8) {

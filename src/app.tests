@@ -1,0 +1,80 @@
+import ./helpers { written }
+
+fn App.working_on(problem: Problem) -> App {
+  var app = App.new(1)
+  app.round.problem = problem
+  app
+}
+
+fn App.answer(edit self, text: Str) {
+  for char in text.chars { @type_char(char) }
+  @submit()
+}
+
+fn root_of_40() -> App { App.working_on(:root(written("40"))) }
+
+test "9.99 for 10.01 earns both marks" {
+  var app = App.working_on(:product(written("7.7"), written("1.3")))
+  app.answer("9.99")
+  expect "{app.score}" == "Reading 1/1   Decimal 1/1"
+}
+
+test "an answer has one point at most, and can be corrected" {
+  var app = root_of_40()
+  for char in "6..3.9".chars { app.type_char(char) }
+  app.erase_char()
+  expect app.round.typed == "6.3"
+}
+
+test "an answer that's blank or zero isn't graded, and can't be skipped" {
+  var app = root_of_40()
+  app.answer(each("", ".", "0.0"))
+  app.next_problem()
+  expect app.round.was_refused and app.score.answered == 0 and app.round_number == 1
+  app.type_char('6')
+  expect not app.round.was_refused
+}
+
+test "a graded answer can't be changed or graded again" {
+  var app = root_of_40()
+  app.answer("6.3")
+  app.erase_char()
+  app.answer("2")
+  expect app.round.typed == "6.3" and app.score.answered == 1
+}
+
+test "the next problem starts with the rule closed" {
+  var app = root_of_40()
+  app.push(:slide, 50)
+  app.answer("6.32")
+  app.next_problem()
+  expect app.round.setting == Rule {} and app.round.typed == "" and app.round_number == 2
+}
+
+fn slip_after(cursor: Int, answer: Str) -> Slip? {
+  var app = root_of_40()
+  app.push(:cursor, cursor)
+  app.answer(answer)
+  verdict = app.round.verdict else panic("it wasn't graded")
+  verdict.slip
+}
+
+test "wrong digits are put down to the setting, the reading or the half of A" {
+  expect slip_after(1602, "63.2") is none
+  expect slip_after(1602, "6.42") == :reading
+  expect slip_after(1615, "6.42") == :setting
+  expect slip_after(602, "2") == :wrong_half
+}
+
+test "a learner who misses only roots is given mostly roots" {
+  var app = App.new(7), roots = 0
+  for _ in 0..300 {
+    truth = app.round.problem.answer()
+    is_root = app.round.problem is :root(_)
+    if is_root { roots += 1 }
+    app.answer("{if is_root { truth.times(written("1.3")) } else { truth }}")
+    app.next_problem()
+  }
+
+  expect 180 < roots < 250
+}

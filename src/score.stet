@@ -1,0 +1,35 @@
+// The two running scores: one for reading the scale, and one for placing the point.
+import ./grade { Grade }
+
+pub type Score {
+  pub readonly answered: Int = 0,
+  pub readonly reading_half_marks: Int = 0,
+  pub readonly decimal_marks: Int = 0,
+}
+  // Neither score is ever more than one mark for each answer.
+  claim 0 <= @reading_half_marks <= 2 * @answered and 0 <= @decimal_marks <= @answered
+
+pub fn Score.new() -> Score { Score {} }
+
+pub fn Score.add(edit self, marks: Grade) {
+  @answered += 1
+  @reading_half_marks += marks.reading.half_marks
+  if marks.is_decimal_right() { @decimal_marks += 1 }
+}
+
+pub Score is Shown {
+  fn text(self) -> Text {
+    whole = if @reading_half_marks == 1 { "" } else { "{@reading_half_marks / 2}" }
+    half = if @reading_half_marks % 2 == 1 { "½" } else { "" }
+    "Reading {whole}{half}/{@answered}   Decimal {@decimal_marks}/{@answered}"
+  }
+}
+
+test "a close reading earns half a mark, whatever the decimal point earns" {
+  var score = Score.new()
+  score.add(Grade { reading: :close, places_off: 1 })
+  expect "{score}" == "Reading ½/1   Decimal 0/1"
+  score.add(Grade { reading: :good, places_off: -2 })
+  score.add(Grade { reading: :misread, places_off: 0 })
+  expect "{score}" == "Reading 1½/3   Decimal 1/3"
+}
