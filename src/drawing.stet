@@ -64,6 +64,12 @@ pub fn draw_lens(edit frame: Frame, setting: Rule) {
   frame.put(middle, lens_rows - 1, "▲", pointer)
 }
 
+// Writes what each scale shows under the hairline on the lens's lower rim.
+pub fn draw_readings(edit frame: Frame, setting: Rule) {
+  readings = Scale.all.filter_map(scale => "{scale.letter} {try setting.reading(scale)}")
+  frame.put(frame.columns / 2 + 2, lens_rows - 1, " {readings.join("  ")} ", Style { bold: true })
+}
+
 // Draws the three scales below the frame's first row, in the columns before `end`.
 fn draw_face(edit frame: Frame, setting: Rule, window: Window, end: Int) {
   hairline = window.column_of(F64(setting.cursor))

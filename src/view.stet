@@ -1,7 +1,8 @@
 // What the screen shows, and what each key does.
 import extra/term_ui as ui
 import extra/tui { Key, Mods, Run, Style }
-import ./app { App }
+import ./advice
+import ./app { App, Verdict }
 import ./drawing
 import ./rule { Part }
 
@@ -10,6 +11,14 @@ const min_columns = 68
 const min_rows = 22
 const max_lens_columns = 111
 
+// The text below the rule is one block of this size, so that nothing jumps when it changes.
+const text_columns = 66
+const message_rows = 3
+const key_rows = 2
+
+// A longer answer scrolls.
+const answer_columns = 14
+
 // The three sizes of move, in steps.
 const fine = 1
 const coarse = 10
@@ -17,6 +26,9 @@ const leap = 100
 
 const strong = Style { bold: true }
 const muted = Style { dim: true }
+const good = Style { color: :green, bold: true }
+const fair = Style { color: :yellow, bold: true }
+const bad = Style { color: :red, bold: true }
 const key_style = Style { color: :cyan, bold: true }
 
 data Nudge { key: Key, mods: Mods = :plain, part: Part, steps: Int }
@@ -56,24 +68,97 @@ pub fn show(edit app: App) {
 }
 
 fn practice(edit app: App, columns: Size) {
-  ui.label(" Slide Rule Practice", style: strong)
-  ui.spacer()
-  ui.canvas(height: :fixed(drawing.whole_rows), (edit frame) => {
-    drawing.draw_whole(edit frame, app.round.setting)
+  ui.row(padding: (1, 0), () => {
+    ui.label("Slide Rule Practice", style: strong)
+    ui.spacer()
+    ui.label("{app.score}", style: strong)
   })
 
   ui.spacer()
-
-  margin = max(columns - max_lens_columns, 0) / 2
-  ui.column(padding: (margin, 0), () => {
-    ui.canvas(height: :fixed(drawing.lens_rows), (edit frame) => {
-      drawing.draw_lens(edit frame, app.round.setting)
+  instrument(app, columns)
+  ui.spacer()
+  centered(text_columns, columns, () => {
+    question(app)
+    ui.column(height: :fixed(message_rows), () => {
+      if app.round.verdict is some(verdict) { feedback(app, verdict) } else { guidance(app) }
     })
   })
 
   ui.spacer()
-  movement_keys(edit app)
-  key_line([("q", "quit")])
+  centered(text_columns, columns, () => ui.row(height: :fixed(key_rows), () => {
+    movement_keys(edit app)
+    ui.spacer()
+    if app.round.verdict is none { answer_keys(edit app) } else { review_keys(edit app) }
+  }))
+}
+
+fn centered(width: Size, columns: Size, children: fn()) {
+  ui.column(padding: (max(columns - width, 0) / 2, 0), children: children)
+}
+
+fn instrument(app: App, columns: Size) {
+  setting = app.round.setting
+  ui.canvas(
+    height: :fixed(drawing.whole_rows),
+    (edit frame) => drawing.draw_whole(edit frame, setting),
+  )
+  centered(max_lens_columns, columns, () => {
+    ui.canvas(height: :fixed(drawing.lens_rows), (edit frame) => {
+      drawing.draw_lens(edit frame, setting)
+
+      // Reading the scale is the exercise, so this waits until the answer is in.
+      if app.round.verdict is not none { drawing.draw_readings(edit frame, setting) }
+    })
+  })
+}
+
+fn question(app: App) {
+  typed = app.round.typed
+  shown = if typed.size > answer_columns {
+    "…{typed.last_bytes(answer_columns - 1)}"
+  } else {
+    typed
+  }
+
+  ending = if app.round.verdict is none {
+    Run { text: "_", style: key_style }
+  } else {
+    Run { text: "   Answer: {app.round.problem.answer().rounded(4)}" }
+  }
+
+  line([
+    Run { text: "{app.round_number}. ", style: muted },
+    Run { text: "{app.round.problem} = {shown}", style: strong },
+    ending,
+  ])
+}
+
+fn guidance(app: App) {
+  for sentence in advice.method(app.round.problem) { ui.label(sentence, style: muted) }
+  weak_spots = app.coach.weak_spots()
+  if app.round.was_refused {
+    ui.label("Type your answer first, as a number above zero.", style: fair)
+  } else if not weak_spots.is_empty() {
+    ui.label("Weak spots: {weak_spots.join(", ")}", style: muted)
+  }
+}
+
+fn feedback(app: App, verdict: Verdict) {
+  reading = match verdict.grade.reading {
+    :good => Run { text: "✓ Reading", style: good }
+    :close => Run { text: "½ Reading", style: fair }
+    :misread => Run { text: "✗ Reading", style: bad }
+  }
+
+  decimal = if verdict.grade.is_decimal_right() {
+    Run { text: "✓ Decimal", style: good }
+  } else {
+    Run { text: "✗ Decimal", style: bad }
+  }
+
+  line([reading, Run { text: "  {advice.on_reading(verdict, app.round.problem.answer())}" }])
+  line([decimal, Run { text: "  {advice.on_decimal(verdict.grade)}" }])
+  if verdict.slip is some(slip) { ui.label(advice.on_slip(slip)) }
 }
 
 fn movement_keys(edit app: App) {
@@ -81,17 +166,43 @@ fn movement_keys(edit app: App) {
     if ui.is_pressed(nudge.key, mods: nudge.mods) { app.push(nudge.part, nudge.steps) }
   }
 
-  key_line([("A a s ◂▸ d f F", "slide"), ("H h j ◂▸ k l L", "cursor")])
+  ui.column(() => {
+    key_line("slide   ", [("s d", "fine"), ("a f", "coarse"), ("A F", "leap")])
+    key_line("cursor  ", [("j k", "fine"), ("h l", "coarse"), ("H L", "leap")])
+  })
+}
+
+fn answer_keys(edit app: App) {
+  for char in "0123456789.".chars {
+    if ui.is_pressed(:char(char)) { app.type_char(char) }
+  }
+
+  if ui.is_pressed(:backspace) { app.erase_char() }
+  if ui.is_pressed(:enter) { app.submit() }
+  key_menu([("0-9 .", "type"), ("Enter", "check")])
+}
+
+fn review_keys(edit app: App) {
+  if ui.is_pressed(:enter) { app.next_problem() }
+  key_menu([("Enter", "next")])
+}
+
+fn key_menu(keys: [(Str, Str)]) {
+  ui.column(() => {
+    key_line("", keys)
+    key_line("", [("q", "quit")])
+  })
 }
 
 // One row of keys, each with what it does.
-fn key_line(keys: [(Str, Str)]) {
-  var runs = List<Run>()
-  for (key, action) in keys {
-    if not runs.is_empty() { runs.push(Run { text: "    " }) }
-    runs.push(Run { text: key, style: key_style })
+fn key_line(title: Str, keys: [(Str, Str)]) {
+  var runs: List<Run> = [Run { text: title }]
+  for at, (key, action) in keys {
+    runs.push(Run { text: if at == 0 { key } else { "  {key}" }, style: key_style })
     runs.push(Run { text: " {action}", style: muted })
   }
 
-  ui.styled_text(runs, wraps: false, align: :center)
+  line(runs)
 }
+
+fn line(take runs: List<Run>) { ui.styled_text(runs, wraps: false) }

@@ -1,4 +1,6 @@
 // A Session runs the view with no terminal.
+import ./helpers { written }
+import ./number { Number }
 import ./rule { Rule }
 
 type Desk { app: App, session: ui.Session }
@@ -48,4 +50,73 @@ test "a window that's too small says so, and keeps the setting" {
 
 test "a screen of any size can be drawn" (columns: u8, rows: u8) {
   _ = Desk((Int(columns), Int(rows)))
+}
+
+fn Desk.truth(self) -> Number { @app.round.problem.answer() }
+
+fn Desk.answer_times(edit self, factor: Str) { @press("{@truth().times(written(factor))}\r") }
+
+test "the problem and the answer so far are shown" {
+  var desk = Desk()
+  desk.press("1x2.5\x7f7")
+  expect desk.screen().contains("1. {desk.app.round.problem} = 12.7_")
+}
+
+test "the answer and the readings are shown only after Enter" {
+  var desk = Desk()
+  desk.press("LLLLLLkk1")
+  expect not desk.screen().contains("Answer") and not desk.screen().contains("D 2 ")
+  desk.press("\r")
+  expect desk.screen().contains("Answer: {desk.truth().rounded(4)}")
+  expect desk.screen().contains("▲─ A 4  C 2  D 2 ─")
+}
+
+test "each grade has its own line" {
+  (factor, reading, decimal) = each(
+    ("1", "✓ Reading  spot on", "✓ Decimal  the point is in the right place"),
+    ("99.7", "✓ Reading  good, 0.3% low", "✗ Decimal  the point is 2 places too far right"),
+    ("0.101", "½ Reading  close, 1.0% high", "✗ Decimal  the point is 1 place too far left"),
+    ("1.1", "✗ Reading  the digits are 10.0% high", "✓ Decimal"),
+  )
+
+  var desk = Desk()
+  desk.answer_times(factor)
+  expect desk.screen().contains(reading) and desk.screen().contains(decimal)
+}
+
+test "Enter moves on to the next problem, and the weak spots are named" {
+  var desk = Desk()
+  desk.answer_times("10")
+  desk.press("\r")
+  expect desk.screen().contains("2. {desk.app.round.problem} = _")
+  expect desk.screen().contains("Reading 1/1   Decimal 0/1")
+  expect desk.screen().contains("Weak spots: ")
+}
+
+test "Enter without an answer asks for one" {
+  var desk = Desk()
+  desk.press("\r\r")
+  expect desk.screen().contains("Type your answer first")
+}
+
+test "keys that arrive together go to the right problem" {
+  var desk = Desk()
+  desk.press("1\r5\r2\r\r3")
+  expect desk.app.score.answered == 2 and desk.app.round.typed == "3"
+}
+
+test "a very long answer scrolls, and is graded" {
+  var desk = Desk()
+  desk.press("{"7".repeat(300)}123\r")
+  expect desk.screen().contains("= …7777777777123") and desk.screen().contains("too far right")
+}
+
+test "no text is cut short on the smallest screen" {
+  var desk = Desk((min_columns, min_rows))
+  for round in 0..100 {
+    expect not desk.screen().contains("…") and desk.screen().contains("q quit")
+    desk.press("{round + 1}\r")
+    expect not desk.screen().contains("…")
+    desk.press("\r")
+  }
 }

@@ -1,0 +1,44 @@
+// The words that the learner is given before and after answering. Each line fits in 66 columns.
+import ./app { Slip, Verdict }
+import ./grade { Grade }
+import ./number { Number }
+import ./problem { Problem }
+
+pub table method(problem: Problem) -> [Str; 2] {
+  :product(_, _)  => [
+    "Slide a 1 or 10 of C over the first number on D.",
+    "Find the second number on C, and read D below it.",
+  ]
+  :quotient(_, _) => [
+    "Slide the second number on C over the first number on D.",
+    "Read D below the 1 or 10 of C.",
+  ]
+  :root(_)        => [
+    "Move the point two places at a time to get a number from 1 to 100.",
+    "Find that on A, and read D below it.",
+  ]
+}
+
+pub fn on_reading(verdict: Verdict, truth: Number) -> Text {
+  error = grade.percent_error(verdict.answer.digits, truth.digits)
+  if error.abs() < 0.05 { return "spot on" }
+
+  distance = "{error.abs().to_fixed(1)}% {if error > 0.0 { "high" } else { "low" }}"
+  match verdict.grade.reading {
+    :good => "good, {distance}"
+    :close => "close, {distance}"
+    :misread => "the digits are {distance}"
+  }
+}
+
+pub fn on_decimal(marks: Grade) -> Text {
+  if marks.is_decimal_right() { return "the point is in the right place" }
+  side = if marks.places_off > 0 { "right" } else { "left" }
+  "the point is {marks.places_off.abs().with_noun("place", "places")} too far {side}"
+}
+
+pub table on_slip(slip: Slip) -> Str {
+  :wrong_half => "Those digits come from the other half of A."
+  :reading    => "The hairline was on the answer, so count the ticks again."
+  :setting    => "The hairline wasn't on the answer."
+}
