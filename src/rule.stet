@@ -35,13 +35,17 @@ pub fn Rule.start_of(self, scale: Scale) -> Offset {
   if scale is :c { @slide } else { 0 }
 }
 
-// Returns what a careful user would read under the hairline, or none if the scale isn't there. As
-// on a real rule, that's four digits if the first is 1, and otherwise three.
+// Returns what a careful user would read under the hairline, or none if the scale isn't there.
 pub fn Rule.reading(self, scale: Scale) -> Number? {
   position = try Position.of(@cursor - @start_of(scale))
   value = 10.0.pow(F64(position * scale.decades) / F64(length))
   exact = Number((value * 1e6).round().to_int() else panic("a scale ends at 100"), -6)
-  exact.rounded(if exact.digits < 2 * number.one { 4 } else { 3 })
+  exact.rounded(readable_digits(exact))
+}
+
+// As on a real rule, four digits can be read if the first is 1, and otherwise three.
+pub fn readable_digits(value: Number) -> Int {
+  if value.digits < 2 * number.one { 4 } else { 3 }
 }
 
 // The steps from the left index to a value, which runs from 1 to 10, or to 100 on A.

@@ -1,0 +1,146 @@
+// The proper way to work a problem, move by move.
+import ./grade
+import ./number { Number }
+import ./problem { Problem }
+import ./rule { Position, Rule, Scale }
+
+// `setting` is the rule once the move has been made.
+pub data Move { setting: Rule, action: Text, reason: Text }
+
+// Starts from a closed rule. The last two moves read the digits and place the point.
+pub fn moves(problem: Problem) -> List<Move> {
+  var all_moves = match problem {
+    :product(a, b) => multiply(a, b)
+    :quotient(a, b) => divide(a, b)
+    :root(a) => take_root(a)
+  }
+
+  setting = all_moves[all_moves.size - 1].setting
+  reading = setting.reading(:d) else panic("the hairline is always over D")
+  all_moves.push(Move {
+    setting,
+    action: "Read {spelled(reading)} on D, under the hairline.",
+    reason: "The rule gives only the digits.",
+  })
+
+  places_off = grade.judge(reading, problem.answer()).places_off
+  placed = Number { ..reading, exponent: reading.exponent - places_off }
+  all_moves.push(Move { setting, action: "Place the point: {placed}", reason: estimate(problem) })
+  all_moves
+}
+
+fn product_setting(a: Position, b: Position) -> Rule {
+  // An index of C is over a, and the hairline is over b on C.
+  claim result.slide == a or result.slide + rule.length == a
+  claim result.cursor == result.slide + b
+
+  // So on D, the hairline is at the sum of the logarithms, less any whole power of ten.
+  claim (a + b - result.cursor) % rule.length == 0
+  claim never panics
+
+  slide = if a + b <= rule.length { a } else { a - rule.length }
+  Rule { slide, cursor: slide + b }
+}
+
+fn quotient_setting(a: Position, b: Position) -> Rule {
+  // b on C is over a, and the hairline is over an index of C.
+  claim result.slide + b == a
+  claim result.cursor == result.slide or result.cursor == result.slide + rule.length
+
+  // So on D, the hairline is at the difference of the logarithms, plus any whole power of ten.
+  claim (a - b - result.cursor) % rule.length == 0
+  claim never panics
+
+  slide = a - b
+  Rule { slide, cursor: if slide >= 0 { slide } else { slide + rule.length } }
+}
+
+fn multiply(a: Number, b: Number) -> List<Move> {
+  first = find_on_d(a)
+  last = product_setting(first.setting.cursor, Scale.c.position_of(b))
+  uses_left_index = last.slide == first.setting.cursor
+  [
+    first,
+    Move {
+      setting: Rule { ..first.setting, slide: last.slide },
+      action: "Slide the {if uses_left_index { 1 } else { 10 }} of C under the hairline.",
+      reason: if uses_left_index {
+        "Every number on C is now over its product on D."
+      } else {
+        "With the 1 there, {on_scale(b)} on C would be past the end of D."
+      },
+    },
+    Move {
+      setting: last,
+      action: "Move the hairline to {on_scale(b)} on C.",
+      reason: "Adding the two lengths multiplies the numbers.",
+    },
+  ]
+}
+
+fn divide(a: Number, b: Number) -> List<Move> {
+  first = find_on_d(a)
+  last = quotient_setting(first.setting.cursor, Scale.c.position_of(b))
+  [
+    first,
+    Move {
+      setting: Rule { ..first.setting, slide: last.slide },
+      action: "Slide {on_scale(b)} on C under the hairline.",
+      reason: "Taking one length from the other divides the numbers.",
+    },
+    Move {
+      setting: last,
+      action: "Move the hairline to the {if last.cursor == last.slide { 1 } else { 10 }} of C.",
+      reason: "That's the end of C that is still over D.",
+    },
+  ]
+}
+
+fn take_root(a: Number) -> List<Move> {
+  on_a = Number { ..a, exponent: a.exponent.floor_mod(2) }
+  half = if a.has_odd_exponent() { "right" } else { "left" }
+  [
+    Move {
+      setting: Rule { cursor: Scale.a.position_of(a) },
+      action: "Move the hairline to {on_a}, on the {half} half of A.",
+      reason: if on_a == a {
+        "Every number on A is over its square root on D."
+      } else {
+        "Moving the point two places at a time turns {a} into {on_a}."
+      },
+    },
+  ]
+}
+
+fn find_on_d(a: Number) -> Move {
+  Move {
+    setting: Rule { cursor: Scale.d.position_of(a) },
+    action: "Move the hairline to {on_scale(a)} on D.",
+    reason: "Only the digits of {a} matter for now.",
+  }
+}
+
+// The number as it's labeled on C and D.
+fn on_scale(value: Number) -> Number { Number { ..value, exponent: 0 } }
+
+fn spelled(reading: Number) -> Text {
+  "{reading.digits}".first_bytes(rule.readable_digits(reading)).chars
+    .map(char => "{char}")
+    .join("-")
+}
+
+// Mental arithmetic that's good enough to place the point.
+fn estimate(problem: Problem) -> Text {
+  match problem {
+    :product(a, b) => about(:product(a.rounded(1), b.rounded(1)))
+    :quotient(a, b) => about(:quotient(a.rounded(1), b.rounded(1)))
+    :root(a) => {
+      power = a.exponent.floor_div(2)
+      "It's between {root_of_square(power)} and {root_of_square(power + 1)}."
+    }
+  }
+}
+
+fn about(rough: Problem) -> Text { "As a guide, {rough} is about {rough.answer().rounded(2)}." }
+
+fn root_of_square(power: Int) -> Text { "√{Number(1, 2 * power)} = {Number(1, power)}" }
