@@ -5,6 +5,7 @@ import ./coach { Coach }
 import ./grade { Grade }
 import ./number { Number }
 import ./problem { Kind, Problem }
+import ./replay { Replay }
 import ./rule { Part, Rule }
 import ./score { Score }
 
@@ -17,6 +18,7 @@ pub data Round {
   // Whether Enter was just pressed with no number to grade.
   was_refused: Bool = false,
   verdict: Verdict? = none,
+  replay: Replay? = none,
 }
 
 pub data Verdict { answer: Number, grade: Grade, slip: Slip? }
@@ -72,6 +74,28 @@ pub fn App.next_problem(edit self) {
   if @round.verdict is none { return }
   @round = deal(@coach, edit @rng)
   @round_number += 1
+}
+
+// Starts the replay, goes on to its next move, or ends it after the last. It would give the answer
+// away, so it waits until the problem has been graded.
+pub fn App.step_replay(edit self) {
+  if @round.verdict is none { return }
+  edit playing = @round.replay else {
+    @round.replay = Replay(@round.problem)
+    return
+  }
+
+  if playing.is_at_last_move() { @stop_replay() } else { playing.advance() }
+}
+
+pub fn App.stop_replay(edit self) { @round.replay = none }
+
+pub fn App.animate(edit self) {
+  if edit @round.replay is some(playing) { playing.glide() }
+}
+
+pub fn Round.shown_setting(self) -> Rule {
+  if @replay is some(playing) { playing.shown } else { @setting }
 }
 
 fn deal(chooser: Coach, edit rng: Rng) -> Round {

@@ -4,6 +4,7 @@ import extra/tui { Key, Mods, Run, Style }
 import ./advice
 import ./app { App, Verdict }
 import ./drawing
+import ./replay { Replay }
 import ./rule { Part }
 
 // The smallest screen that holds everything, with a label of every scale in the magnified view.
@@ -23,6 +24,8 @@ const answer_columns = 14
 const fine = 1
 const coarse = 10
 const leap = 100
+
+const frame_time = 30ms
 
 const strong = Style { bold: true }
 const muted = Style { dim: true }
@@ -80,12 +83,19 @@ fn practice(edit app: App, columns: Size) {
   centered(text_columns, columns, () => {
     question(app)
     ui.column(height: :fixed(message_rows), () => {
-      if app.round.verdict is some(verdict) { feedback(app, verdict) } else { guidance(app) }
+      if app.round.replay is some(playing) {
+        commentary(playing)
+      } else if app.round.verdict is some(verdict) {
+        feedback(app, verdict)
+      } else {
+        guidance(app)
+      }
     })
   })
 
   ui.spacer()
   centered(text_columns, columns, () => ui.row(height: :fixed(key_rows), () => {
+    if app.round.replay is some(playing) { return replay_keys(edit app, playing) }
     movement_keys(edit app)
     ui.spacer()
     if app.round.verdict is none { answer_keys(edit app) } else { review_keys(edit app) }
@@ -97,7 +107,7 @@ fn centered(width: Size, columns: Size, children: fn()) {
 }
 
 fn instrument(app: App, columns: Size) {
-  setting = app.round.setting
+  setting = app.round.shown_setting()
   ui.canvas(
     height: :fixed(drawing.whole_rows),
     (edit frame) => drawing.draw_whole(edit frame, setting),
@@ -161,6 +171,13 @@ fn feedback(app: App, verdict: Verdict) {
   if verdict.slip is some(slip) { ui.label(advice.on_slip(slip)) }
 }
 
+fn commentary(playing: Replay) {
+  move = playing.current()
+  ui.label("Replay, move {playing.at + 1} of {playing.moves.size}", style: key_style)
+  ui.label(move.action, style: strong)
+  ui.label(move.reason)
+}
+
 fn movement_keys(edit app: App) {
   for nudge in nudges {
     if ui.is_pressed(nudge.key, mods: nudge.mods) { app.push(nudge.part, nudge.steps) }
@@ -184,7 +201,20 @@ fn answer_keys(edit app: App) {
 
 fn review_keys(edit app: App) {
   if ui.is_pressed(:enter) { app.next_problem() }
-  key_menu([("Enter", "next")])
+  if ui.is_pressed(:char('r')) { app.step_replay() }
+  key_menu([("r", "replay"), ("Enter", "next")])
+}
+
+fn replay_keys(edit app: App, playing: Replay) {
+  if playing.is_gliding() and ui.every("glide", frame_time) { app.animate() }
+  if ui.is_pressed(:char('r')) { app.step_replay() }
+  if ui.is_pressed(:escape) { app.stop_replay() }
+  if ui.is_pressed(:enter) { app.next_problem() }
+  key_menu([
+    ("r", if playing.is_at_last_move() { "finish" } else { "next move" }),
+    ("Esc", "back to your setting"),
+    ("Enter", "next problem"),
+  ])
 }
 
 fn key_menu(keys: [(Str, Str)]) {

@@ -2,6 +2,7 @@
 import ./helpers { written }
 import ./number { Number }
 import ./rule { Rule }
+import ./solution
 
 type Desk { app: App, session: ui.Session }
 
@@ -116,7 +117,70 @@ test "no text is cut short on the smallest screen" {
   for round in 0..100 {
     expect not desk.screen().contains("…") and desk.screen().contains("q quit")
     desk.press("{round + 1}\r")
-    expect not desk.screen().contains("…")
+    for _ in 0..6 {
+      expect not desk.screen().contains("…")
+      desk.press("r")
+    }
+
     desk.press("\r")
+  }
+}
+
+fn Desk.wait(edit self, frames: Int) {
+  for _ in 0..frames {
+    @session.advance(frame_time)
+    _ = @screen()
+  }
+}
+
+test "r replays the proper setting one move at a time, and then returns to the grades" {
+  var desk = Desk()
+  for _ in 0..8 {
+    desk.press("FL1\r")
+    moves = solution.moves(desk.app.round.problem)
+    for at, move in moves {
+      desk.press("r")
+      desk.wait(50)
+      expect desk.screen().contains("move {at + 1} of {moves.size}")
+      expect desk.screen().contains(move.action) and desk.app.round.shown_setting() == move.setting
+    }
+
+    desk.press("r")
+    expect desk.screen().contains("Decimal  the point")
+    expect desk.app.round.shown_setting() == Rule { slide: 100, cursor: 100 }
+    desk.press("\r")
+  }
+}
+
+test "a move glides, and r finishes it at once" {
+  var desk = Desk()
+  desk.press("1\rr")
+  desk.wait(3)
+  first = solution.moves(desk.app.round.problem)[0].setting
+  expect 0 < desk.app.round.shown_setting().cursor < first.cursor
+  desk.press("r")
+  expect desk.app.round.shown_setting() == first
+}
+
+test "there's no replay before the answer is in" {
+  var desk = Desk()
+  desk.press("r")
+  expect desk.app.round.replay is none
+}
+
+test "a replay leaves the learner's setting alone" {
+  var desk = Desk()
+  desk.press("L1\rrrFL")
+  desk.press("\x1b")
+  expect desk.app.round.shown_setting() == Rule { cursor: 100 }
+}
+
+test "no keys break the session" (choices: List<u8>) {
+  keys = ["\r", "\r", "r", "r", "7", "0", ".", "\x7f", "\x1b", "A", "F", "H", "L"]
+  var desk = Desk()
+  for choice in choices.first_items(60) {
+    desk.press(keys[choice % keys.size])
+    desk.wait(1)
+    expect desk.app.round.replay is none or desk.app.round.verdict is not none
   }
 }
