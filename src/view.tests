@@ -1,26 +1,8 @@
-// A Session runs the view with no terminal.
+import ./desk { Desk }
 import ./helpers { written }
 import ./number { Number }
 import ./rule { Rule }
 import ./solution
-
-type Desk { app: App, session: ui.Session }
-
-fn Desk.new(size: (Int, Int) = (80, 24)) -> Desk {
-  var desk = Desk { app: App.new(1), session: ui.Session.new(size) }
-  _ = desk.screen()
-  desk
-}
-
-fn Desk.screen(edit self) -> Text {
-  edit app = @app
-  @session.render((edit provider) => with ui.View = edit provider { show(edit app) }).text()
-}
-
-fn Desk.press(edit self, keys: Str) {
-  @session.send_keys(keys)
-  _ = @screen()
-}
 
 fn setting_after(keys: Str) -> Rule {
   var desk = Desk()

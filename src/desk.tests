@@ -1,0 +1,22 @@
+// The program on a screen with no terminal, for the tests of the view and of a whole learner.
+import extra/term_ui as ui
+import ./app { App }
+import ./view
+
+pub data Desk { app: App, session: ui.Session }
+
+pub fn Desk.new(size: (Int, Int) = (80, 24), seed: Int = 1) -> Desk {
+  var desk = Desk { app: App.new(seed), session: ui.Session.new(size) }
+  _ = desk.screen()
+  desk
+}
+
+pub fn Desk.screen(edit self) -> Text {
+  edit app = @app
+  @session.render((edit provider) => with ui.View = edit provider { view.show(edit app) }).text()
+}
+
+pub fn Desk.press(edit self, keys: Str) {
+  @session.send_keys(keys)
+  _ = @screen()
+}
