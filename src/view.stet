@@ -63,14 +63,14 @@ pub fn show(edit app: App) {
         "The rule needs {min_columns} columns and {min_rows} rows. Enlarge the window, or press q."
       )
     } else {
-      practice(edit app, columns)
+      practice(edit app, columns, rows)
     }
   })
 
   if ui.is_pressed(:char('q')) { ui.quit() }
 }
 
-fn practice(edit app: App, columns: Size) {
+fn practice(edit app: App, columns: Size, rows: Size) {
   ui.row(padding: (1, 0), () => {
     ui.label("Slide Rule Practice", style: strong)
     ui.spacer()
@@ -78,18 +78,14 @@ fn practice(edit app: App, columns: Size) {
   })
 
   ui.spacer()
-  instrument(app, columns)
-  ui.spacer()
-  centered(text_columns, columns, () => {
-    question(app)
-    ui.column(height: :fixed(message_rows), () => {
-      if app.round.replay is some(playing) {
-        commentary(playing)
-      } else if app.round.verdict is some(verdict) {
-        feedback(app, verdict)
-      } else {
-        guidance(app)
-      }
+
+  // The text stays near the lens on a tall screen, since the eye goes back and forth between them.
+  ui.column(gap: if rows >= min_rows + 2 { 1 } else { 0 }, () => {
+    whole_rule(app)
+    centered(max_lens_columns, columns, () => lens(app))
+    centered(text_columns, columns, () => {
+      question(app)
+      ui.column(height: :fixed(message_rows), () => message(app))
     })
   })
 
@@ -106,19 +102,19 @@ fn centered(width: Size, columns: Size, children: fn()) {
   ui.column(padding: (max(columns - width, 0) / 2, 0), children: children)
 }
 
-fn instrument(app: App, columns: Size) {
-  setting = app.round.shown_setting()
-  ui.canvas(
-    height: :fixed(drawing.whole_rows),
-    (edit frame) => drawing.draw_whole(edit frame, setting),
-  )
-  centered(max_lens_columns, columns, () => {
-    ui.canvas(height: :fixed(drawing.lens_rows), (edit frame) => {
-      drawing.draw_lens(edit frame, setting)
+fn whole_rule(app: App) {
+  ui.canvas(height: :fixed(drawing.whole_rows), (edit frame) => {
+    drawing.draw_whole(edit frame, app.round.shown_setting())
+  })
+}
 
-      // Reading the scale is the exercise, so this waits until the answer is in.
-      if app.round.verdict is not none { drawing.draw_readings(edit frame, setting) }
-    })
+fn lens(app: App) {
+  setting = app.round.shown_setting()
+  ui.canvas(height: :fixed(drawing.lens_rows), (edit frame) => {
+    drawing.draw_lens(edit frame, setting)
+
+    // Reading the scale is the exercise, so this waits until the answer is in.
+    if app.round.verdict is not none { drawing.draw_readings(edit frame, setting) }
   })
 }
 
@@ -141,6 +137,11 @@ fn question(app: App) {
     Run { text: "{app.round.problem} = {shown}", style: strong },
     ending,
   ])
+}
+
+fn message(app: App) {
+  if app.round.replay is some(playing) { return commentary(playing) }
+  if app.round.verdict is some(verdict) { feedback(app, verdict) } else { guidance(app) }
 }
 
 fn guidance(app: App) {

@@ -94,8 +94,8 @@ test "a very long answer scrolls, and is graded" {
   expect desk.screen().contains("= …7777777777123") and desk.screen().contains("too far right")
 }
 
-test "no text is cut short on the smallest screen" {
-  var desk = Desk((min_columns, min_rows))
+test "no text is cut short on a small screen" {
+  var desk = Desk((min_columns, min_rows + each(0, 2)))
   for round in 0..100 {
     expect not desk.screen().contains("…") and desk.screen().contains("q quit")
     desk.press("{round + 1}\r")
