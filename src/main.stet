@@ -39,6 +39,7 @@ fn main() -> u8 {
     return io.report(1, "slide-rule: can't use the terminal: {e}")
   }
 
+  if app.score.answered > 0 { Console.print("{app.score}") }
   match ending {
     :quit => 0
     :interrupted => 130  // as a shell reports Ctrl-C

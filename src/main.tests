@@ -19,6 +19,23 @@ test "q quits, and the terminal is put back" {
   expect Stdout.out.contains("Slide Rule Practice")
 }
 
+test "the score is left on the terminal" {
+  run_as_written()
+  Env.arguments = ["--seed", "3"]
+  Stdin.after(1s, "33.8\r")
+  Stdin.after(2s, "q")
+  expect main() == 0 and Stdout.out.contains("√11.4")
+  expect Stdout.out.ends_with("Reading 1/1   Decimal 0/1\n")
+}
+
+test "the replay glides to its mark with no more keys" {
+  run_as_written()
+  Env.arguments = ["--seed", "3"]
+  Stdin.after(1s, "1\rr")
+  Stdin.after(4s, "q")
+  expect main() == 0 and Stdout.out.contains("A 11.4  C 3.38  D 3.38")
+}
+
 test "Ctrl-C isn't a success" {
   run_as_written()
   Stdin.after(1s, "\x03")

@@ -1,6 +1,4 @@
 // Types into the built program, PROGRAM, on a terminal of its own, and checks what it draws.
-//
-// Keep this to starting, a key or two and quitting. Test whole screens with a ui.Session.
 import exec
 import net
 import settings
@@ -25,13 +23,16 @@ fn main() {
     input_permit: exec.any_input(),
   }
 
-  // To pass arguments, write "{program} ARG" in place of `program`.
   :started(child) = exec.start(program, options) else panic("it didn't start")
   terminal = Exec.stream(child, :input) else panic("it has no terminal")
   var screen = tui.Pane.new(80, 24, 0)
-  wait_for(terminal, edit screen, "Slide Rule Practice")
+  wait_for(terminal, edit screen, "Reading 0/0")
   terminal.add("LLLLLL".bytes)
   wait_for(terminal, edit screen, "1.95")
+  terminal.add(".000000001\r".bytes)
+  wait_for(terminal, edit screen, "too far left")
+  terminal.add("r".bytes)
+  wait_for(terminal, edit screen, "Replay, move 1")
   terminal.add("q".bytes)
 
   // Read to the end, since it can't end while the terminal's buffer is full.
