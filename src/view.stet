@@ -80,9 +80,14 @@ fn practice(edit app: App, columns: Size, rows: Size) {
   ui.spacer()
 
   // The text stays near the lens on a tall screen, since the eye goes back and forth between them.
-  ui.column(gap: if rows >= min_rows + 2 { 1 } else { 0 }, () => {
+  // The first spare rows go around the text, and the next between the two views.
+  spare_rows = rows - min_rows
+  ui.column(gap: if spare_rows >= 3 { 1 } else { 0 }, () => {
     whole_rule(app)
     centered(max_lens_columns, columns, () => lens(app))
+  })
+
+  ui.column(padding: (0, if spare_rows >= 2 { 1 } else { 0 }), () => {
     centered(text_columns, columns, () => {
       question(app)
       ui.column(height: :fixed(message_rows), () => message(app))

@@ -95,7 +95,7 @@ test "a very long answer scrolls, and is graded" {
 }
 
 test "no text is cut short on a small screen" {
-  var desk = Desk((min_columns, min_rows + each(0, 2)))
+  var desk = Desk((min_columns, min_rows + each(0, 2, 3)))
   for round in 0..100 {
     expect not desk.screen().contains("…") and desk.screen().contains("q quit")
     desk.press("{round + 1}\r")
