@@ -71,6 +71,8 @@ fn Topics.record(edit self, slot: Slot, is_miss: Bool) {
 fn Topics.weight(self, slot: Slot) -> Int { base_weight + @weakness[slot] }
 
 fn Topics.total_weight(self) -> Int {
+  claim result == @weight(0) + @weight(1) + @weight(2)
+
   // No topic's share falls below one in eleven.
   claim every slot in 0..3 { 11 * @weight(slot) >= result }
 

@@ -27,7 +27,8 @@ pub fn judge(answer: Number, truth: Number) -> Grade {
   claim if is_between(answer, truth, 980, 1020) { result.reading is not :misread }
   claim if is_between(answer, truth, 500, 2000) { result.is_decimal_right() }
 
-  // No other answer does.
+  // No answer earns a mark from further away. The decimal mark stretches to a factor of five, for
+  // a wild reading of the right order of magnitude.
   claim if result.is_decimal_right() {
     is_between(answer, truth, 200, 5000)
       and (result.reading is :misread or is_between(answer, truth, 980, 1020))
