@@ -3,7 +3,7 @@
 ## Open questions about the spec
 - **Where does the decimal point belong when the digits are badly wrong?** The spec only gives 9.99
   for 10.01. Here the point is right if the answer is within a factor of two of the true one, or if
-  it has the same order of magnitude and is within a factor of five. So a square root from the wrong
+  it has the same order of magnitude and is out by less than five times. So a square root from the wrong
   half of A (2.00 for 6.32) loses the reading mark alone, and 99.9 for 10.01 loses the decimal alone.
 - **Should weak spots be remembered between runs?** The spec doesn't ask for saved data, so they
   aren't.
@@ -16,3 +16,19 @@
 5. The replay makes moves that I could make, and ends with the answer under the hairline.
 6. Each problem counts once in my score.
 7. What I get wrong comes up more often, and nothing stops coming up.
+
+## Other rules that a user would notice
+- Operands have three significant digits. None is a power of ten, and a pair never has the same
+  digits.
+- Each problem starts with the rule closed. The slide and cursor stop at the ends of the scales.
+- A problem can't be skipped or replayed until it's answered. A blank or zero answer isn't graded.
+- An answer may be any length, and its first six significant digits are graded. It has no sign,
+  exponent or separators, and pasted text is ignored.
+- After grading, the magnified view shows the value under the hairline on each scale, and the rule
+  can still be moved, except during a replay.
+- There are three groups of topics. Anything less than a full reading mark counts against the
+  operation and the part of D (1–2, 2–4 or 4–10). A wrong point counts against the operation and the
+  size of the numbers (plain, large or small).
+- In a window that's too small, the only key is `q`, and the session waits until there's room.
+- A seed gives the same problems again only for the same grades, since those steer the choice.
+- The score is printed on leaving, if anything was answered.
