@@ -93,3 +93,86 @@ test "a label at the edge is shown whole or not at all" {
     }
   }
 }
+
+table label_row(scale: Scale) -> Int {
+  :a => 1
+  :c => 3
+  :d => 6
+}
+
+// `column` is the label's middle, or the left one of its two middle columns.
+data Label { text: Text, column: Int }
+
+fn labels_of(frame: Frame, scale: Scale) -> List<Label> {
+  var labels = List<Label>(), text = ""
+  for column, char in row_of(frame, label_row(scale)) + [' '] {
+    if char is '0'..='9' | '.' {
+      text.push_char(char)
+    } else if not text.is_empty() {
+      labels.push(Label { text, column: column - 1 - text.size / 2 })
+      text = ""
+    }
+  }
+
+  labels
+}
+
+// Takes each label at its word: it has to be on a long tick, at the logarithm of what it says.
+fn expect_true_labels(frame: Frame, scale: Scale, index_column: F64, scale_columns: F64) {
+  drawn = row_of(frame, tick_row(scale))
+  for label in labels_of(frame, scale) {
+    value = label.text.to_float() else panic("{label.text} isn't a number")
+    wanted = index_column + value.log10() / F64(scale.decades) * scale_columns
+    expect (F64(label.column) - wanted).abs() < 0.5 + 1e-9
+    expect drawn[label.column] is '┃' | '│'
+  }
+}
+
+// Every width up to 400, since a few generated ones can all be narrow, and some far beyond. At 2008
+// the whole rule is as large as the magnified one.
+const widths = List.filled_by(333, at => 68 + at) + [500, 1000, 2008, 3000]
+
+// A different setting for each width, spread over all the travel of both parts.
+fn setting_for(columns: Int) -> Rule {
+  Rule { slide: columns * 613 % 4001 - 2000, cursor: columns * 389 % 2001 }
+}
+
+test "at every width, the whole rule's ticks and labels sit at their logarithms" {
+  set_time_limit(120s)
+  for columns in widths {
+    setting = setting_for(columns)
+    frame = whole(setting, columns)
+    scale_columns = F64(columns - 8)
+    for scale in Scale.all {
+      shift = if scale is :c { F64(setting.slide) / 2000.0 * scale_columns } else { 0.0 }
+      expect_true_ticks(frame, scale, 4.0 + shift, scale_columns, columns)
+      expect_true_labels(frame, scale, 4.0 + shift, scale_columns)
+    }
+  }
+}
+
+test "at every width, the whole rule has enough labels to find a number by" {
+  set_time_limit(120s)
+  for columns in widths {
+    frame = whole(Rule {}, columns)
+    for scale in Scale.all {
+      shown = labels_of(frame, scale).map(label => label.text)
+      wanted = if scale is :a { "1 2 3 4 5 10 20 30 40 100" } else { "1 2 3 4 5 6 7 8 9 10" }
+      expect wanted.words().filter(text => not shown.has(text)).is_empty()
+    }
+  }
+}
+
+test "at every width, the magnified labels sit at their logarithms" {
+  set_time_limit(120s)
+  for columns in widths {
+    setting = setting_for(columns)
+    frame = lens(setting, columns)
+    for scale in Scale.all {
+      index_column = columns / 2 - setting.cursor + (if scale is :c { setting.slide } else { 0 })
+      expect_true_labels(frame, scale, F64(index_column), 2000.0)
+    }
+
+    expect not labels_of(frame, :a).is_empty() and not labels_of(frame, :d).is_empty()
+  }
+}

@@ -31,3 +31,23 @@ test "no two ticks share a column, however long the scale is drawn" (extra_colum
   columns = along(scale, zoom).map(tick => scale.distance_to(tick.value()) * zoom)
   for at in 1..columns.size { expect columns[at] - columns[at - 1] > 1.0 }
 }
+
+// The drawing's tests take their values from `along`, so this is what says that a learner can count
+// ticks from a label.
+test "at every width, each whole number has a long tick, and the way to the next is cut evenly" {
+  scale = each(Scale.all)
+  wholes = values(100, 1000, 100) + (if scale is :a { values(1000, 10_000, 1000) } else { [] })
+  for columns in 60..=400 {
+    ticks = along(scale, F64(columns) / F64(rule.length))
+    var at = 0
+    for whole in wholes {
+      next = whole + (if whole < 1000 { 100 } else { 1000 })
+      wanted = values(whole, next, ticks[at + 1].hundredths - whole)
+      expect ticks[at].rank is :index | :whole
+      expect ticks[at..at + wanted.size + 1].map(tick => tick.hundredths) == wanted + [next]
+      at += wanted.size
+    }
+
+    expect at == ticks.size - 1
+  }
+}
