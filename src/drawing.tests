@@ -176,3 +176,92 @@ test "at every width, the magnified labels sit at their logarithms" {
     expect not labels_of(frame, :a).is_empty() and not labels_of(frame, :d).is_empty()
   }
 }
+
+data Cell { char: Char, style: Style }
+
+fn cells_of(frame: Frame) -> List<List<Cell>> {
+  frame.runs().map(runs => {
+    var row = runs.flat_map(run => run.text.chars.map(char => Cell { char, style: run.style }))
+    row.grow_to(frame.columns, Cell { char: ' ', style: Style {} })
+    row
+  })
+}
+
+// How bright a color looks, from 0 to 1. Only those from 16 up are the same on every terminal.
+fn luminance(color: Color) -> F64 {
+  :numbered(code) = color else panic("{color} depends on the terminal's theme")
+  cube = Int(code) - 16
+  levels = [0, 95, 135, 175, 215, 255]
+  channels = match code {
+    0..=15 => panic("color {code} depends on the terminal's theme")
+    16..=231 => [levels[cube / 36], levels[cube / 6 % 6], levels[cube % 6]]
+    else => [8 + 10 * (Int(code) - 232); 3]
+  }
+
+  light = channels.map(level => (F64(level) / 255.0).pow(2.2))
+  0.2126 * light[0] + 0.7152 * light[1] + 0.0722 * light[2]
+}
+
+// WCAG's contrast ratio, which should be 4.5 for text and 3 for a line.
+fn contrast(style: Style) -> F64 {
+  (front, back) = (luminance(style.color) + 0.05, luminance(style.background) + 0.05)
+  if front > back { front / back } else { back / front }
+}
+
+// Compares the hairline's column with the same place on the rule when the hairline is elsewhere.
+fn expect_clear_hairline(frame: Frame, elsewhere: Frame, column_elsewhere: Int) {
+  column = row_of(frame, 0).find('▼') else panic("there's no pointer")
+  (cells, bare_cells) = (cells_of(frame), cells_of(elsewhere))
+  for row in 1..=6 {
+    (cell, bare) = (cells[row][column], bare_cells[row][column_elsewhere])
+    expect cell.style.background != bare.style.background
+    if bare.char == ' ' {
+      expect cell.char == '┊' and contrast(cell.style) >= 3.0
+      expect cell.style.color != bare.style.color
+    } else {
+      expect cell.char == bare.char and contrast(cell.style) >= 4.5
+    }
+
+    expect cells[row].count(other => other.style.background == cell.style.background) == 1
+  }
+}
+
+test "the whole rule's hairline can be seen, and so can every tick and label under it" {
+  set_time_limit(120s)
+  for cursor in 0..=2000 by 20 {
+    frame = whole(Rule { slide: 300, cursor }, 108)
+    elsewhere = whole(Rule { slide: 300, cursor: (cursor + 1000) % 2000 }, 108)
+    expect_clear_hairline(frame, elsewhere, 4 + cursor / 20)
+  }
+}
+
+test "and likewise the magnified hairline" {
+  set_time_limit(120s)
+  start = each(0, 560, 1940)
+  for cursor in start..=start + 60 {
+    step = if cursor == 2000 { -1 } else { 1 }
+    elsewhere = lens(Rule { slide: 30, cursor: cursor + step }, 68)
+    expect_clear_hairline(lens(Rule { slide: 30, cursor }, 68), elsewhere, 34 - step)
+  }
+}
+
+test "the pointer is over the cursor's place on the whole rule, at every width" {
+  set_time_limit(120s)
+  for columns in widths {
+    setting = setting_for(columns)
+    column = row_of(whole(setting, columns), 0).find('▼') else panic("there's no pointer")
+    expect (F64(column) - 4.0 - F64(setting.cursor * (columns - 8)) / 2000.0).abs() < 0.5 + 1e-9
+  }
+}
+
+test "every tick and label stands out from the rule, and the slide from the body" {
+  setting = Rule { slide: each(-700, 0, 700), cursor: 1000 }
+  cells = cells_of(each(whole(setting, 120), lens(setting, 111)))
+  for row in cells[1..=6] {
+    for cell in row[2..row.size - 1] {
+      if cell.char is not ' ' | '┊' { expect contrast(cell.style) >= 4.5 }
+    }
+  }
+
+  expect cells[tick_row(:c)][50].style.background != cells[tick_row(:d)][50].style.background
+}
