@@ -1,7 +1,38 @@
+import random
 import ./number { Number }
+import ./problem { Kind, Magnitude, Operation, Problem, Zone }
 
 pub type Exponent = Int where -12 <= it <= 12
 
 pub fn written(text: Str) -> Number { number.parse(text) else panic("{text} isn't a number") }
 
 pub fn as_float(value: Number) -> F64 { F64(value.digits) * 10.0.powi(value.exponent - 5) }
+
+// Twenty problems of each kind, after some whose answers are at or near an end of D.
+pub fn problems_of_every_kind() -> List<Problem> {
+  var rng = random.new(1)
+  var problems: List<Problem> = [
+    :product(written("2"), written("5")),
+    :product(written("7.7"), written("1.3")),
+    :product(written("3.03"), written("3.3")),
+    :product(written("9.99"), written("1.01")),
+    :quotient(written("9.98"), written("9.99")),
+    :quotient(written("9.96"), written("9.97")),
+    :quotient(written("9.97"), written("9.96")),
+    :quotient(written("1.01"), written("9.99")),
+    :root(written("99.9")),
+    :root(written("1.01")),
+  ]
+
+  for operation in Operation.all {
+    for zone in Zone.all {
+      for magnitude in Magnitude.all {
+        for _ in 0..20 {
+          problems.push(Kind { operation, zone, magnitude }.draw(edit rng))
+        }
+      }
+    }
+  }
+
+  problems
+}

@@ -1,6 +1,6 @@
 import random
 import ./grade { Grade }
-import ./helpers { written }
+import ./helpers { as_float, problems_of_every_kind, written }
 import ./problem { Kind }
 
 fn script(problem: Problem) -> List<Text> {
@@ -20,7 +20,23 @@ test "a product that runs off the end uses the other index" {
     "Place the point: 2.03",
     "As a guide, 60 × 0.03 is about 1.8.",
   ]
-  expect script(:product(written("2"), written("3"))).has("Slide the 1 of C under the hairline.")
+  expect script(:product(written("2"), written("3")))[2..4]
+    == ["Slide the 1 of C under the hairline.", "Every number on C is now over its product on D."]
+}
+
+test "a quotient slides the divisor over the dividend" {
+  expect script(:quotient(written("845"), written("0.0317"))) == [
+    "Move the hairline to 8.45 on D.",
+    "Only the digits of 845 matter for now.",
+    "Slide 3.17 on C under the hairline.",
+    "Taking one length from the other divides the numbers.",
+    "Move the hairline to the 1 of C.",
+    "That's the end of C that is still over D.",
+    "Read 2-6-7 on D, under the hairline.",
+    "The rule gives only the digits.",
+    "Place the point: 26700",
+    "As a guide, 800 ÷ 0.03 is about 27000.",
+  ]
 }
 
 test "a quotient is read at whichever index is over D" {
@@ -41,6 +57,7 @@ test "a root explains its half of A" {
     "It's between √0.0001 = 0.01 and √0.01 = 0.1.",
   ]
   expect script(:root(written("456")))[0] == "Move the hairline to 4.56, on the left half of A."
+  expect script(:root(written("45.6")))[1] == "Every number on A is over its square root on D."
 }
 
 test "each move shifts one part, and the last gives a perfect answer" (kind: Kind, seed: u32) {
@@ -84,6 +101,86 @@ test "for every problem, the proper setting earns the reading mark, even a colum
         readings[quotient_setting(positions[i], positions[j]).cursor],
         a.divided_by(b),
       )
+    }
+  }
+}
+
+// The numbers in a sentence, in order.
+fn numbers_in(sentence: Str) -> List<F64> {
+  sentence.words().filter_map(
+    word => word.trim_prefix("√").trim_chars(ascii_set(",:")).trim_suffix(".").to_float()
+  )
+}
+
+// Does what a move's words say, with logarithms of its own, and returns how that leaves the rule.
+fn obey(action: Str, before: Rule) -> Rule {
+  if action.starts_with("Read ") or action.starts_with("Place the point: ") { return before }
+  [value] = numbers_in(action) else panic("{action} doesn't name one number")
+  is_on_a = action.ends_with(" A.")
+  distance =
+    (value.log10() * (if is_on_a { 1000.0 } else { 2000.0 })).round().to_int_clamped(-1, 2001)
+  if action.starts_with("Slide ") and action.ends_with(" C under the hairline.") {
+    return Rule { ..before, slide: before.cursor - distance }
+  }
+
+  expect action.starts_with("Move the hairline to ")
+  if action.ends_with(" C.") { return Rule { ..before, cursor: before.slide + distance } }
+  expect action.ends_with(
+    if is_on_a {
+      if value < 10.0 { "left half of A." } else { "right half of A." }
+    } else {
+      " on D."
+    }
+  )
+  Rule { ..before, cursor: distance }
+}
+
+test "doing what each move says sets the rule just as the replay does, and gives the answer" {
+  for problem in problems_of_every_kind() {
+    var obeyed = Rule {}
+    script = moves(problem)
+    for move in script {
+      obeyed = obey(move.action, obeyed)
+      expect move.setting == obeyed
+    }
+
+    [.., reading, placing] = script else panic("the replay is too short")
+    [_, digits, "on", "D,", ..] = reading.action.words().list() else panic("D isn't read")
+    [answer] = numbers_in(placing.action) else panic("there's no answer")
+    expect written(digits.replace("-", "")).digits == written("{answer.to_fixed(12)}").digits
+
+    // The hairline is over the answer's digits, whichever end of D it's near.
+    decades_out = as_float(problem.answer()).log10() - F64(obeyed.cursor) / 2000.0
+    expect (decades_out - decades_out.round()).abs() * 2000.0 < 1.01
+    expect (answer / as_float(problem.answer()) - 1.0).abs() < 0.004
+  }
+}
+
+// Whether `rough` is `exact` to one significant digit.
+fn is_rounded(rough: F64, exact: Number) -> Bool {
+  units = rough / 10.0.powi(exact.exponent)
+  (units - units.round()).abs() < 1e-9 and (units - F64(exact.digits) / 1e5).abs() < 0.5 + 1e-9
+}
+
+test "the estimate is true, is about the problem that was set, and is enough to place the point" {
+  for problem in problems_of_every_kind() {
+    guide = script(problem).last() else panic("there's no replay")
+    truth = as_float(problem.answer())
+    match problem {
+      :product(a, b) | :quotient(a, b) => {
+        [x, y, rough] = numbers_in(guide) else panic("{guide} isn't an estimate")
+        (sign, exact) = if problem is :product(_, _) { (" × ", x * y) } else { (" ÷ ", x / y) }
+        expect guide.contains(sign) and is_rounded(x, a) and is_rounded(y, b)
+        expect (rough / exact - 1.0).abs() < 0.05
+        expect (truth / rough).log10().abs() < 0.5
+      }
+      :root(_) => {
+        [low_square, low, high_square, high] = numbers_in(guide) else panic("{guide} has no bounds")
+        expect [low * low / low_square, high * high / high_square, 10.0 * low / high].all(
+          ratio => (ratio - 1.0).abs() < 1e-9
+        )
+        expect low < truth < high
+      }
     }
   }
 }
