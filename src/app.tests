@@ -1,4 +1,5 @@
-import ./helpers { written }
+import ./helpers { problems_of_every_kind, written }
+import ./solution
 
 fn App.working_on(problem: Problem) -> App {
   var app = App.new(1)
@@ -64,6 +65,16 @@ test "wrong digits are put down to the setting, the reading or the half of A" {
   expect slip_after(1602, "6.42") == :reading
   expect slip_after(1615, "6.42") == :setting
   expect slip_after(602, "2") == :wrong_half
+}
+
+test "a learner who set the rule properly is never blamed for the setting" {
+  for problem in problems_of_every_kind() {
+    proper = solution.moves(problem).last() else panic("there's no replay")
+    var app = App.working_on(problem)
+    app.round.setting = proper.setting
+    app.answer("{problem.answer().times(written("1.05"))}")
+    expect app.round.verdict is some(verdict) and verdict.slip == :reading
+  }
 }
 
 test "a learner who misses only roots is given mostly roots" {

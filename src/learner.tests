@@ -92,6 +92,13 @@ fn on_scale(value: F64, places: F64) -> F64 {
   value / 10.0.pow((value.log10() / places).floor() * places)
 }
 
+// Which of the problem's two numbers the method on the screen says to use on this scale.
+fn number_for(letter: Str, screen: Str, first: F64, second: F64) -> F64 {
+  is_first = screen.contains("the first number on {letter}")
+  expect is_first != screen.contains("the second number on {letter}")
+  on_scale(if is_first { first } else { second }, 1.0)
+}
+
 // Sets the rule for the problem on the screen, and returns a rough idea of the answer.
 fn set_rule(edit desk: Desk) -> F64 {
   screen = desk.screen()
@@ -103,7 +110,7 @@ fn set_rule(edit desk: Desk) -> F64 {
   }
 
   (x, y) = (number_in(words[1]), number_in(words[3]))
-  (a, b) = (on_scale(x, 1.0), on_scale(y, 1.0))
+  (a, b) = (number_for("D", screen, x, y), number_for("C", screen, x, y))
   bring(edit desk, cursor, scale_d, a)
   if words[2] == "×" {
     bring(edit desk, slide, scale_c, if a * b < 10.0 { 1.0 } else { 10.0 })

@@ -67,6 +67,75 @@ test "each grade has its own line" {
   expect desk.screen().contains(reading) and desk.screen().contains(decimal)
 }
 
+// Goes on through the problems until one has this sign.
+fn Desk.working_on(sign: Str) -> Desk {
+  var desk = Desk()
+  while not "{desk.app.round.problem}".contains(sign) { desk.press("1\r\r") }
+  desk
+}
+
+test "each operation's method is shown until it's answered" {
+  (sign, first, second) = each(
+    (
+      "×",
+      "Slide a 1 or 10 of C over the first number on D.",
+      "Find the second number on C, and read D below it.",
+    ),
+    (
+      "÷",
+      "Slide the second number on C over the first number on D.",
+      "Read D below the 1 or 10 of C.",
+    ),
+    (
+      "√",
+      "Move the point two places at a time to get a number from 1 to 100.",
+      "Find that on A, and read D below it.",
+    ),
+  )
+
+  var desk = Desk.working_on(sign)
+  expect desk.below_question()[..2] == [first, second]
+  desk.press("1\r")
+  expect not desk.screen().contains(first)
+}
+
+// The three rows for the method, the grades or the replay.
+fn Desk.below_question(edit self) -> List<Text> {
+  screen = @screen()
+  lines = screen.lines()
+  question = lines.find_where(line => line.contains(" = ")) else panic("there's no question")
+  lines[question + 1..question + 4].map(line => "{line.trim()}")
+}
+
+test "what's said of the hairline goes by where it was" {
+  (steps_out, factor, said) = each(
+    (0, "1", ""),
+    (100, "10", ""),
+    (0, "1.01", "The hairline was on the answer, so count the ticks again."),
+    (-2, "1.3", "The hairline was on the answer, so count the ticks again."),
+    (10, "1.01", "The hairline wasn't on the answer."),
+    (-10, "1.3", "The hairline wasn't on the answer."),
+  )
+
+  var desk = Desk.working_on(each("×", "÷", "√"))
+  proper = solution.moves(desk.app.round.problem).last() else panic("there's no replay")
+  desk.app.push(:slide, proper.setting.slide)
+  desk.app.push(:cursor, proper.setting.cursor + steps_out)
+  desk.answer_times(factor)
+  expect desk.below_question()[2] == said
+}
+
+test "only a root is put down to the other half of A" {
+  var desk = Desk.working_on(each("×", "÷", "√"))
+  desk.answer_times(each("3.16", "0.32"))
+  expect desk.below_question()[2]
+    == if desk.app.round.problem is :root(_) {
+      "Those digits come from the other half of A."
+    } else {
+      "The hairline wasn't on the answer."
+    }
+}
+
 test "Enter moves on to the next problem, and the weak spots are named" {
   var desk = Desk()
   desk.answer_times("10")
