@@ -1,5 +1,6 @@
 // Positive numbers as a slide rule's user thinks of them: a run of digits, and a separate place for
 // the decimal point.
+import ./exact { Exact }
 
 // The digits of 1.00000.
 pub const one = 100_000
@@ -10,13 +11,65 @@ pub type Digits = Int where one <= it < 10 * one
 // The value is digits / one × 10^exponent, so 23.4 has the digits 234_000 and the exponent 1.
 pub data Number { digits: Digits, exponent: Int }
 
+pub spec fn Number.value(self) -> Exact { Exact { whole: @digits, power: @exponent - 5 } }
+
+// The value with one more in its sixth digit.
+pub spec fn Number.next_value(self) -> Exact { Exact { whole: @digits + 1, power: @exponent - 5 } }
+
+// Whether this is the first six significant digits of `exact`, with the point in the same place.
+pub spec fn Number.is_cut_from(self, exact: Exact) -> Bool { exact.is_in(@value(), @next_value()) }
+
+pub spec fn Number.is_product_of(self, a: Number, b: Number) -> Bool {
+  @is_cut_from(a.value().times(b.value()))
+}
+
+// Multiplying back by the divisor doesn't pass the dividend, but would with one more in the sixth
+// digit.
+pub spec fn Number.is_quotient_of(self, dividend: Number, divisor: Number) -> Bool {
+  dividend.value().is_in(@value().times(divisor.value()), @next_value().times(divisor.value()))
+}
+
+// Its square doesn't pass the radicand, but would with one more in the sixth digit.
+pub spec fn Number.is_root_of(self, radicand: Number) -> Bool {
+  radicand.value().is_in(@value().times(@value()), @next_value().times(@next_value()))
+}
+
 // Returns whole × 10^power. Digits after the sixth are dropped.
 pub fn Number.new(whole: Int, power: Int) -> Number {
   require whole > 0
+  claim result.is_cut_from(Exact { whole, power })
+
+  // The same, spelled out for a number of six or seven digits.
+  claim if one <= whole < 10 * one { result.digits == whole and result.exponent == power + 5 }
+  claim if 10 * one <= whole < 100 * one {
+    result.digits == whole / 10 and result.exponent == power + 6
+  }
 
   var digits = whole, exponent = power + 5
-  while digits >= 10 * one { (digits, exponent) = (digits / 10, exponent + 1) }
-  while digits < one { (digits, exponent) = (digits * 10, exponent - 1) }
+  while digits >= 10 * one {
+    invariant exponent >= power + 5 and digits > 0
+    invariant exponent == power + 5 or digits >= one
+    invariant digits * 10.power(exponent - power - 5)
+      <= whole
+      < (digits + 1) * 10.power(exponent - power - 5)
+
+    (digits, exponent) = (digits / 10, exponent + 1)
+  }
+
+  while digits < one {
+    invariant 0 < digits < 10 * one
+    invariant exponent <= power + 5 or digits >= one
+    invariant if exponent <= power + 5 {
+      digits == whole * 10.power(power + 5 - exponent)
+    } else {
+      digits * 10.power(exponent - power - 5)
+        <= whole
+        < (digits + 1) * 10.power(exponent - power - 5)
+    }
+
+    (digits, exponent) = (digits * 10, exponent - 1)
+  }
+
   Number { digits, exponent }
 }
 
@@ -33,16 +86,37 @@ pub fn parse(text: Str) -> Number? {
 }
 
 pub fn Number.times(self, other: Number) -> Number {
+  claim result.is_product_of(self, other)
+
   Number(@digits * other.digits, @exponent + other.exponent - 10)
 }
 
 pub fn Number.divided_by(self, other: Number) -> Number {
-  Number(@digits * 1_000_000 / other.digits, @exponent - other.exponent - 6)
+  claim result.is_quotient_of(self, other)
+
+  whole = @digits * 1_000_000 / other.digits
+  quotient = Number(whole, @exponent - other.exponent - 6)
+  prove one <= whole < 100 * one
+  prove 10.power(5) == 100_000 and 10.power(6) == 1_000_000
+  spec gap = @exponent - other.exponent
+  prove if whole < 10 * one { quotient.digits == whole and quotient.exponent == gap - 1 }
+  prove if whole >= 10 * one { quotient.digits == whole / 10 and quotient.exponent == gap }
+  prove whole * other.digits <= @digits * 1_000_000 < (whole + 1) * other.digits
+  prove if whole >= 10 * one {
+    quotient.digits * other.digits <= @digits * 100_000 < (quotient.digits + 1) * other.digits
+  }
+
+  quotient
 }
 
 pub fn Number.square_root(self) -> Number {
+  claim result.is_root_of(self)
+
   radicand = if @has_odd_exponent() { @digits * one * 10 } else { @digits * one }
-  Number(radicand.isqrt(), @exponent.floor_div(2) - 5)
+  whole = radicand.isqrt()
+  prove one <= whole < 10 * one
+  prove 10.power(5) == 100_000 and 10.power(6) == 1_000_000
+  Number(whole, @exponent.floor_div(2) - 5)
 }
 
 pub fn Number.has_odd_exponent(self) -> Bool { @exponent.floor_mod(2) == 1 }

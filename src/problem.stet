@@ -27,7 +27,18 @@ pub table Magnitude | topic: Str                   | first: (Int, Int) | second:
 
 pub data Kind { operation: Operation, zone: Zone, magnitude: Magnitude }
 
+pub spec fn Problem.has_answer(self, answer: Number) -> Bool {
+  match self {
+    :product(a, b) => answer.is_product_of(a, b)
+    :quotient(a, b) => answer.is_quotient_of(a, b)
+    :root(a) => answer.is_root_of(a)
+  }
+}
+
 pub fn Problem.answer(self) -> Number {
+  // It's the exact answer, cut off after six significant digits.
+  claim @has_answer(result)
+
   match self {
     :product(a, b) => a.times(b)
     :quotient(a, b) => a.divided_by(b)

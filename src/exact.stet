@@ -1,0 +1,18 @@
+// Arithmetic with no rounding and no limits, for claims to measure the program's own against.
+
+// The value is whole × 10^power.
+pub spec data Exact { whole: Int, power: Int }
+
+pub spec fn Exact.times(self, other: Exact) -> Exact {
+  Exact { whole: @whole * other.whole, power: @power + other.power }
+}
+
+// Brings the two to the lower of their powers. In a claim, 10 to a negative power is 1.
+pub spec fn Exact.is_below(self, other: Exact) -> Bool {
+  @whole * 10.power(@power - other.power) < other.whole * 10.power(other.power - @power)
+}
+
+// Whether low <= self < high.
+pub spec fn Exact.is_in(self, low: Exact, high: Exact) -> Bool {
+  not @is_below(low) and @is_below(high)
+}
