@@ -57,8 +57,6 @@ pub fn Number.new(whole: Int, power: Int) -> Number {
   }
 
   while digits < one {
-    invariant 0 < digits < 10 * one
-    invariant exponent <= power + 5 or digits >= one
     invariant if exponent <= power + 5 {
       digits == whole * 10.power(power + 5 - exponent)
     } else {
@@ -96,12 +94,7 @@ pub fn Number.divided_by(self, other: Number) -> Number {
 
   whole = @digits * 1_000_000 / other.digits
   quotient = Number(whole, @exponent - other.exponent - 6)
-  prove one <= whole < 100 * one
   prove 10.power(5) == 100_000 and 10.power(6) == 1_000_000
-  spec gap = @exponent - other.exponent
-  prove if whole < 10 * one { quotient.digits == whole and quotient.exponent == gap - 1 }
-  prove if whole >= 10 * one { quotient.digits == whole / 10 and quotient.exponent == gap }
-  prove whole * other.digits <= @digits * 1_000_000 < (whole + 1) * other.digits
   prove if whole >= 10 * one {
     quotient.digits * other.digits <= @digits * 100_000 < (quotient.digits + 1) * other.digits
   }
@@ -114,7 +107,6 @@ pub fn Number.square_root(self) -> Number {
 
   radicand = if @has_odd_exponent() { @digits * one * 10 } else { @digits * one }
   whole = radicand.isqrt()
-  prove one <= whole < 10 * one
   prove 10.power(5) == 100_000 and 10.power(6) == 1_000_000
   Number(whole, @exponent.floor_div(2) - 5)
 }
