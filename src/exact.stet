@@ -16,3 +16,16 @@ pub spec fn Exact.is_below(self, other: Exact) -> Bool {
 pub spec fn Exact.is_in(self, low: Exact, high: Exact) -> Bool {
   not @is_below(low) and @is_below(high)
 }
+
+// Whether the text is only digits, with at most one point among them.
+pub spec fn is_numeral(text: [u8]) -> Bool {
+  (every byte in text { '0' <= byte <= '9' or byte == '.' }) and text.count_of('.') <= 1
+}
+
+// What a numeral means: all its digits, over ten for each that comes after the point.
+pub spec fn value_of(text: [u8]) -> Exact {
+  Exact {
+    whole: value_of_digits(text.filter(byte => byte != '.'), 10),
+    power: if text.find('.') is some(point) { point + 1 - text.size } else { 0 },
+  }
+}

@@ -1,6 +1,8 @@
 // Positive numbers as a slide rule's user thinks of them: a run of digits, and a separate place for
 // the decimal point.
-import ./exact { Exact }
+part proofs/number
+
+import ./exact { Exact, is_numeral, value_of }
 
 // The digits of 1.00000.
 pub const one = 100_000
@@ -73,13 +75,28 @@ pub fn Number.new(whole: Int, power: Int) -> Number {
 
 // Reads digits with at most one point among them. Returns none for anything else, and for zero.
 pub fn parse(text: Str) -> Number? {
+  // Every numeral above zero is read, whatever its length, as its first six significant digits.
+  claim (result is not none) == (is_numeral(text) and value_of(text).whole > 0)
+  claim if result is some(read_as) { read_as.is_cut_from(value_of(text)) }
+
   (whole, after_point) = text.cut('.')
   fraction = after_point else ""
   written = "{whole}{fraction}"
+  proof cut_at_point(text, whole, fraction)
   if not written.bytes.all(byte => byte.is_digit()) { return none }
 
-  significant = written[try written.bytes.find_where(byte => byte != '0')..]
+  zeros = written.bytes.find_where(byte => byte != '0') else written.size
+  proof leading_zeros_add_nothing(written, zeros)
+  if zeros == written.size { return none }
+
+  significant = written[zeros..]
   kept = significant.first_bytes(6)
+  prove kept.size == min(6, significant.size)
+  proof size_gives_magnitude(kept)
+  proof digits_split(significant, kept.size)
+  prove 10.power(5) == 100_000 and 10.power(6) == 1_000_000
+  prove 0 < value_of_digits(kept, 10) < 10 * one by { cases kept.size }
+  prove parsed_int(kept) == value_of_digits(kept, 10)
   Number(try kept.to_int(), significant.size - kept.size - fraction.size)
 }
 
