@@ -12,10 +12,7 @@ proof fn digits_split(text: [u8], at: Int) {
   claim value_of_digits(text[..at], 10) * 10.power(text.size - at) <= value_of_digits(text, 10)
   claim value_of_digits(text, 10) < (value_of_digits(text[..at], 10) + 1) * 10.power(text.size - at)
 
-  if at < text.size {
-    digits_split(text[..text.size - 1], at)
-    prove text[..text.size - 1][..at] == text[..at]
-  }
+  if at < text.size { digits_split(text[..text.size - 1], at) }
 }
 
 proof fn leading_zeros_add_nothing(text: [u8], zeros: Int) {
@@ -48,14 +45,7 @@ proof fn cut_at_point(text: [u8], whole: [u8], fraction: [u8]) {
 
   filter_all(whole, byte => byte != '.')
   if text != whole {
-    prove text.count_of('.') == 1 + fraction.count_of('.')
     prove text[whole.size] == '.'
     prove text.find('.') == whole.size
-    if not fraction.has('.') {
-      filter_all(fraction, byte => byte != '.')
-      filter_join(whole, ['.'], byte => byte != '.')
-      filter_join(whole + ['.'], fraction, byte => byte != '.')
-      prove text.filter(byte => byte != '.') == whole + fraction
-    }
   }
 }
