@@ -12,6 +12,10 @@ pub spec fn Exact.is_below(self, other: Exact) -> Bool {
   @whole * 10.power(@power - other.power) < other.whole * 10.power(other.power - @power)
 }
 
+pub spec fn Exact.equals(self, other: Exact) -> Bool {
+  not @is_below(other) and not other.is_below(self)
+}
+
 // Whether low <= self < high.
 pub spec fn Exact.is_in(self, low: Exact, high: Exact) -> Bool {
   not @is_below(low) and @is_below(high)

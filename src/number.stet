@@ -133,20 +133,46 @@ pub fn Number.has_odd_exponent(self) -> Bool { @exponent.floor_mod(2) == 1 }
 // Rounds half up to this many significant digits.
 pub fn Number.rounded(self, count: Int) -> Number {
   require 1 <= count <= 6
+  claim is_rounding(result, self, 10.power(6 - count)) by { cases count }
 
   unit = 10.pow(6 - count)
   Number((@digits + unit / 2) / unit * unit, @exponent - 5)
 }
 
+// Whether the digits went to the nearest multiple of `unit`, which may be the next power of ten.
+spec fn is_rounding(rounded: Number, exact: Number, unit: Int) -> Bool {
+  gap = rounded.exponent - exact.exponent
+  digits = if gap == 1 { rounded.digits * 10 } else { rounded.digits }
+  0 <= gap <= 1 and unit > 0 and digits % unit == 0 and -unit < 2 * (digits - exact.digits) <= unit
+}
+
 // Writes the number in full, with no exponent and no zeros at the end of a fraction.
 pub Number is Shown {
   fn text(self) -> Text {
+    claim is_numeral(result) and value_of(result).equals(@value())
+
     var significant = "{@digits}"
-    while significant.ends_with("0") { significant.truncate(significant.size - 1) }
+    proof six_digits(@digits)
+    while significant.ends_with("0") {
+      invariant has_digits_of(significant, self)
+
+      significant.truncate(significant.size - 1)
+    }
 
     whole_size = @exponent + 1
-    if whole_size <= 0 { return "0.{"0".repeat(-whole_size)}{significant}" }
-    if whole_size >= significant.size { return significant.pad_end(whole_size, '0') }
+    if whole_size <= 0 {
+      zeros = "0".repeat(-whole_size)
+      proof written_below_one(self, significant, zeros)
+      return "0.{zeros}{significant}"
+    }
+
+    if whole_size >= significant.size {
+      padded = significant.pad_end(whole_size, '0')
+      proof written_whole(self, significant, padded)
+      return padded
+    }
+
+    proof written_with_point(self, significant)
     "{significant[..whole_size]}.{significant[whole_size..]}"
   }
 }

@@ -49,3 +49,67 @@ proof fn cut_at_point(text: [u8], whole: [u8], fraction: [u8]) {
     prove text.find('.') == whole.size
   }
 }
+
+// Whether `significant` is the number's digits, less some zeros at their end.
+spec fn has_digits_of(significant: [u8], shown: Number) -> Bool {
+  all_digits(significant)
+    and significant.size <= 6
+    and value_of_digits(significant, 10) * 10.power(6 - significant.size) == shown.digits
+}
+
+proof fn six_digits(digits: Digits) {
+  claim all_digits(decimal(digits)) and decimal(digits).size == 6
+  claim value_of_digits(decimal(digits), 10) == digits
+
+  decimal_back(digits)
+  number_reads_back(digits, 0)
+  prove decimal(digits).size == 6 by { unfold decimal(digits) 7 }
+}
+
+proof fn trailing_zeros_multiply(text: [u8], at: Int) {
+  require 0 <= at <= text.size, every later in at..text.size { text[later] == '0' }
+  decreases text.size
+  claim value_of_digits(text, 10) == value_of_digits(text[..at], 10) * 10.power(text.size - at)
+
+  if at < text.size { trailing_zeros_multiply(text[..text.size - 1], at) }
+}
+
+proof fn written_below_one(shown: Number, significant: [u8], zeros: [u8]) {
+  require has_digits_of(significant, shown)
+  require zeros.size == -1 - shown.exponent, every byte in zeros { byte == '0' }
+
+  spec text = ['0', '.'] + zeros + significant
+  claim is_numeral(text) and value_of(text).equals(shown.value())
+
+  cut_at_point(text, ['0'], zeros + significant)
+  leading_zeros_add_nothing(['0'] + (zeros + significant), 1 + zeros.size)
+  prove (['0'] + (zeros + significant))[1 + zeros.size..] == significant
+}
+
+proof fn written_whole(shown: Number, significant: [u8], text: [u8]) {
+  require has_digits_of(significant, shown)
+  require significant.size <= text.size, text.size == shown.exponent + 1
+  require text[..significant.size] == significant,
+    every at in significant.size..text.size { text[at] == '0' }
+  claim is_numeral(text) and value_of(text).equals(shown.value())
+
+  cut_at_point(text, text, [])
+  trailing_zeros_multiply(text, significant.size)
+  if text.size <= 6 {
+    power_of_sum(10, text.size - significant.size, 6 - text.size)
+  } else {
+    power_of_sum(10, 6 - significant.size, text.size - 6)
+  }
+}
+
+proof fn written_with_point(shown: Number, significant: [u8]) {
+  spec point = shown.exponent + 1
+
+  require has_digits_of(significant, shown), 0 < point < significant.size
+
+  spec text = significant[..point] + ['.'] + significant[point..]
+  claim is_numeral(text) and value_of(text).equals(shown.value())
+
+  cut_at_point(text, significant[..point], significant[point..])
+  prove significant[..point] + significant[point..] == significant
+}
