@@ -2,6 +2,7 @@
 // screen.
 import random { Rng }
 import ./coach { Coach }
+import ./exact { is_numeral, value_of }
 import ./grade { Grade }
 import ./number { Number }
 import ./problem { Kind, Problem }
@@ -36,7 +37,40 @@ pub type App {
   // Every problem that has been answered counts exactly once.
   claim @score.answered == if @round.verdict is none { @round_number - 1 } else { @round_number }
 
+  // A grade is always for the number that was typed, against the answer to the problem that was
+  // set.
+  claim if @round.verdict is some(verdict) {
+    is_numeral(@round.typed)
+      and verdict.answer.is_cut_from(value_of(@round.typed))
+      and verdict.grade == grade.judge(verdict.answer, @round.problem.answer())
+  }
+
+  // The score moves only when an answer is graded, and then by the marks that are shown for it.
+  claim every method {
+    if (old self).round.verdict is none and @round.verdict is some(verdict) {
+      @score.follows((old self).score, verdict.grade)
+    } else {
+      @score == (old self).score
+    }
+  }
+
+  // A problem stays until it's graded, and its grade stays until the next one.
+  claim every method {
+    before = (old self).round
+    if @round_number == (old self).round_number {
+      @round.problem == before.problem
+        and (before.verdict is none or @round.verdict == before.verdict)
+    } else {
+      before.verdict is not none and @round.verdict is none and @round.setting == Rule {}
+    }
+  }
+
+  // The replay never gives the answer away.
+  claim @round.replay is none or @round.verdict is not none
+
 pub fn App.new(seed: i128) -> App {
+  claim result.score.answered == 0
+
   var rng = random.new(seed)
   fresh = Coach.new()
   round = deal(fresh, edit rng)
@@ -57,6 +91,11 @@ pub fn App.erase_char(edit self) {
 }
 
 pub fn App.submit(edit self) {
+  // Any number above zero is graded.
+  claim (@round.verdict is not none)
+    == (is_numeral(@round.typed) and value_of(@round.typed).whole > 0)
+  claim @round.typed == old @round.typed and @round.problem == old @round.problem
+
   if @round.verdict is not none { return }
   answer = number.parse(@round.typed) else {
     @round.was_refused = true
