@@ -45,12 +45,13 @@ pub type App {
       and verdict.grade == grade.judge(verdict.answer, @round.problem.answer())
   }
 
-  // The score moves only when an answer is graded, and then by the marks that are shown for it.
+  // The score and the weak spots move only when an answer is graded, and then by its marks.
   claim every method {
     if (old self).round.verdict is none and @round.verdict is some(verdict) {
       @score.follows((old self).score, verdict.grade)
+        and @coach.follows((old self).coach, (old self).round.kind, verdict.grade)
     } else {
-      @score == (old self).score
+      @score == (old self).score and @coach == (old self).coach
     }
   }
 

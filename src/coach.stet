@@ -27,7 +27,23 @@ pub fn Coach.new() -> Coach { Coach {} }
 
 // A reading error counts against the zone, a decimal error against the magnitude, and either
 // against the operation.
+pub spec fn Coach.follows(self, before: Coach, kind: Kind, marks: Grade) -> Bool {
+  (was_read, was_placed) = (marks.reading is :good, marks.places_off == 0)
+  @zones.follows(before.zones, Int(kind.zone), was_read)
+    and @magnitudes.follows(before.magnitudes, Int(kind.magnitude), was_placed)
+    and @operations.follows(before.operations, Int(kind.operation), was_read and was_placed)
+}
+
+// Whether this topic's weakness went the right way unless it's at its limit, and no other's moved.
+spec fn Topics.follows(self, before: Topics, slot: Slot, was_right: Bool) -> Bool {
+  (now, was) = (@weakness[slot], before.weakness[slot])
+  (if was_right { now < was or now == 0 } else { now > was or now == 100 })
+    and every other in 0..3 { other == slot or @weakness[other] == before.weakness[other] }
+}
+
 pub fn Coach.record(edit self, kind: Kind, marks: Grade) {
+  claim @follows(old self, kind, marks)
+
   is_misread = marks.reading is not :good
   is_misplaced = not marks.is_decimal_right()
   @zones.record(Int(kind.zone), is_misread)

@@ -44,6 +44,19 @@ test "weak spots are named" {
     == ["square roots", "the point in small numbers"]
 }
 
+test "each group's weak spot is named and brought back, whatever the other groups' are" {
+  set_time_limit(120s)
+  kind = Kind {
+    operation: each(Operation.all),
+    zone: each(Zone.all),
+    magnitude: each(Magnitude.all),
+  }
+
+  coach = after(kind, [Grade { reading: :misread, places_off: 1 }])
+  expect coach.weak_spots() == [kind.operation.topic, kind.zone.topic, kind.magnitude.topic]
+  expect is_near(shares(coach, kind), [60, 60, 60])
+}
+
 test "a weak spot fades with success" {
   expect after(small_root, [misread, perfect, perfect]).weak_spots().is_empty()
   mended = after(small_root, [misread] + List.filled(10, perfect))
