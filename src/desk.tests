@@ -1,5 +1,6 @@
 // The program on a screen with no terminal, for the tests of the view and of a whole learner.
 import extra/term_ui as ui
+import extra/tui { Frame }
 import ./app { App }
 import ./view
 
@@ -11,10 +12,12 @@ pub fn Desk.new(size: (Int, Int) = (80, 24), seed: Int = 1) -> Desk {
   desk
 }
 
-pub fn Desk.screen(edit self) -> Text {
+pub fn Desk.frame(edit self) -> Frame {
   edit app = @app
-  @session.render((edit provider) => with ui.View = edit provider { view.show(edit app) }).text()
+  @session.render((edit provider) => with ui.View = edit provider { view.show(edit app) })
 }
+
+pub fn Desk.screen(edit self) -> Text { @frame().text() }
 
 pub fn Desk.press(edit self, keys: Str) {
   @session.send_keys(keys)

@@ -265,3 +265,23 @@ test "every tick and label stands out from the rule, and the slide from the body
 
   expect cells[tick_row(:c)][50].style.background != cells[tick_row(:d)][50].style.background
 }
+
+test "each scale's stock runs two columns past its ends, and moves with it" {
+  slide = each(-700, 0, 700)
+  cells = cells_of(whole(Rule { slide, cursor: 1000 }, 108))
+  for scale in Scale.all {
+    start = 4 + (if scale is :c { slide / 20 } else { 0 })
+    for column in 2..108 {
+      is_stock = cells[tick_row(scale)][column].style.background is not :usual
+      expect is_stock == (start - 2 <= column <= start + 102)
+    }
+  }
+}
+
+test "the magnified hairline is in the middle, between two red pointers" (columns: Width) {
+  cells = cells_of(lens(Rule { cursor: 1 }, columns))
+  red = Style { color: :red, bold: true }
+  expect cells[0][columns / 2] == Cell { char: '▼', style: red }
+  expect cells[tick_row(:d)][columns / 2].char == '┊'
+  expect cells[lens_rows - 1][columns / 2] == Cell { char: '▲', style: red }
+}

@@ -46,4 +46,6 @@ test "each part moves alone, and stops at the ends" {
   moved.push(:cursor, 5000)
   moved.push(:slide, 5000)
   expect moved == Rule { slide: 2000, cursor: 2000 }
+  moved.push(:slide, -5000)
+  expect moved == Rule { slide: -2000, cursor: 2000 }
 }

@@ -1,3 +1,4 @@
+import extra/tui { Color, Frame }
 import ./desk { Desk }
 import ./helpers { written }
 import ./number { Number }
@@ -19,6 +20,42 @@ test "and so the cursor, which the arrows move too" {
   expect setting_after("Lllkkk") == Rule { cursor: 123 }
   expect setting_after("LLHhhjjj") == Rule { cursor: 77 }
   expect setting_after("\x1b[1;2C\x1b[1;2C\x1b[C\x1b[C\x1b[1;2D\x1b[D") == Rule { cursor: 11 }
+}
+
+test "the keys are listed as they work" {
+  var desk = Desk()
+  expect desk.screen().contains("slide   s d fine  a f coarse  A F leap")
+  expect desk.screen().contains("cursor  j k fine  h l coarse  H L leap")
+}
+
+test "the rule can still be moved after grading" {
+  expect setting_after("1\rFLk") == Rule { slide: 100, cursor: 101 }
+}
+
+test "pasted text is ignored" {
+  var desk = Desk()
+  desk.press("\x1b[200~12L\r\x1b[201~3")
+  expect desk.app.round.typed == "3" and desk.app.round.setting == Rule {}
+}
+
+// The drawing's own tests say what these rows should be, so this only looks for them on the screen.
+fn Desk.expect_rule(edit self, setting: Rule) {
+  screen = @frame()
+  var whole = Frame.new((screen.columns, drawing.whole_rows))
+  drawing.draw_whole(edit whole, setting)
+  expect screen.text().contains(whole.text())
+
+  margin = max(screen.columns - max_lens_columns, 0) / 2
+  var magnified = Frame.new((screen.columns - 2 * margin, drawing.lens_rows))
+  drawing.draw_lens(edit magnified, setting)
+  rows = magnified.text().lines()[..drawing.lens_rows - 1].map(row => " ".repeat(margin) + row)
+  expect screen.text().contains(rows.join("\n"))
+}
+
+test "both views show the learner's setting, and the whole rule fills any width" {
+  var desk = Desk(each((68, 22), (81, 24), (151, 40), (400, 100)))
+  desk.press("FFfLLLLLk")
+  desk.expect_rule(Rule { slide: 210, cursor: 501 })
 }
 
 test "a window that's too small says so, and keeps the setting" {
@@ -54,9 +91,43 @@ test "the answer and the readings are shown only after Enter" {
   expect desk.screen().contains("▲─ A 4  C 2  D 2 ─")
 }
 
+test "each scale's reading is its own, and C has none where the slide has gone" {
+  var desk = Desk()
+  desk.press("FFFFFFdd1\r")
+  expect desk.screen().contains("▲─ A 1  D 1 ─")
+  desk.press("LLLLLLLLLLLLLLLlllllkkkkkk")
+  expect desk.screen().contains("▲─ A 36  C 3  D 6 ─")
+}
+
+test "the answer is shown to four digits" {
+  var desk = Desk(seed: 3)
+  desk.press("3.38\r")
+  expect desk.screen().contains("1. √11.4 = 3.38   Answer: 3.376\n")
+}
+
+fn Desk.color_of(edit self, text: Str) -> Color? {
+  runs = @frame().runs().flat_map(row => copy row)
+  runs.first_where(run => run.text.contains(text))?.style.color
+}
+
+test "a mark is green, half a mark is yellow, and no mark is red" {
+  var desk = Desk()
+  (factor, mark, color) = each(
+    ("10", "✓ Reading", Color.green),
+    ("1.01", "½ Reading", Color.yellow),
+    ("1.1", "✗ Reading", Color.red),
+    ("1.1", "✓ Decimal", Color.green),
+    ("10", "✗ Decimal", Color.red),
+  )
+
+  desk.answer_times(factor)
+  expect desk.color_of(mark) == color
+}
+
 test "each grade has its own line" {
   (factor, reading, decimal) = each(
     ("1", "✓ Reading  spot on", "✓ Decimal  the point is in the right place"),
+    ("1.001", "✓ Reading  good, 0.1% high", "✓ Decimal"),
     ("99.7", "✓ Reading  good, 0.3% low", "✗ Decimal  the point is 2 places too far right"),
     ("0.101", "½ Reading  close, 1.0% high", "✗ Decimal  the point is 1 place too far left"),
     ("1.1", "✗ Reading  the digits are 10.0% high", "✓ Decimal"),
@@ -138,11 +209,12 @@ test "only a root is put down to the other half of A" {
 
 test "Enter moves on to the next problem, and the weak spots are named" {
   var desk = Desk()
+  missed = desk.app.round.kind
   desk.answer_times("10")
   desk.press("\r")
   expect desk.screen().contains("2. {desk.app.round.problem} = _")
   expect desk.screen().contains("Reading 1/1   Decimal 0/1")
-  expect desk.screen().contains("Weak spots: ")
+  expect desk.screen().contains("Weak spots: {missed.operation.topic}, {missed.magnitude.topic}\n")
 }
 
 test "Enter without an answer asks for one" {
@@ -194,6 +266,9 @@ test "r replays the proper setting one move at a time, and then returns to the g
       desk.wait(50)
       expect desk.screen().contains("move {at + 1} of {moves.size}")
       expect desk.screen().contains(move.action) and desk.app.round.shown_setting() == move.setting
+      expect desk.screen().contains(move.reason)
+      expect desk.screen().contains(if at + 1 == moves.size { "r finish" } else { "r next move" })
+      desk.expect_rule(move.setting)
     }
 
     desk.press("r")
@@ -211,6 +286,21 @@ test "a move glides, and r finishes it at once" {
   expect 0 < desk.app.round.shown_setting().cursor < first.cursor
   desk.press("r")
   expect desk.app.round.shown_setting() == first
+}
+
+test "the slide glides too" {
+  var desk = Desk.working_on("÷")
+  desk.press("1\rrr")
+  desk.wait(3)
+  second = solution.moves(desk.app.round.problem)[1].setting
+  expect 0 < desk.app.round.shown_setting().slide.abs() < second.slide.abs()
+}
+
+test "Enter leaves a replay for the next problem" {
+  var desk = Desk()
+  desk.press("1\rrr\r")
+  expect desk.screen().contains("2. {desk.app.round.problem} = _")
+  desk.expect_rule(Rule {})
 }
 
 test "there's no replay before the answer is in" {
