@@ -1,4 +1,5 @@
 import ./helpers { problems_of_every_kind, written }
+import ./problem { Magnitude, Operation, Zone }
 import ./solution
 
 fn App.working_on(problem: Problem) -> App {
@@ -88,4 +89,61 @@ test "a learner who misses only roots is given mostly roots" {
   }
 
   expect 180 < roots < 250
+}
+
+// What a problem is about, going by its own numbers and not by what the coach asked for.
+fn kind_of(problem: Problem) -> Kind {
+  (operation, first): (Operation, Number) = match problem {
+    :product(a, _) => (:product, a)
+    :quotient(a, _) => (:quotient, a)
+    :root(a) => (:root, a)
+  }
+
+  zone: Zone = match problem.answer().digits / 100_000 {
+    1 => :low
+    2..=3 => :middle
+    else => :high
+  }
+
+  magnitude: Magnitude = if first.exponent < 0 {
+    :small
+  } else if first.exponent < 2 {
+    :plain
+  } else {
+    :large
+  }
+
+  Kind { operation, zone, magnitude }
+}
+
+test "a learner's weak zone and size of number come up most, and every kind still comes up" {
+  (weak_zone, weak_size) = each((Zone.low, Magnitude.large), (Zone.high, Magnitude.small))
+  var app = App.new(7), dealt = List<Kind>()
+  for _ in 0..1000 {
+    kind = kind_of(app.round.problem)
+    expect app.round.kind == kind
+    dealt.push(kind)
+
+    var answer = app.round.problem.answer()
+    if kind.zone == weak_zone { answer = answer.times(written("1.3")) }
+    if kind.magnitude == weak_size { answer.exponent += 1 }
+    app.answer("{answer}")
+    app.next_problem()
+  }
+
+  // A topic that's always missed has five chances in seven.
+  expect 660 < dealt.count(kind => kind.zone == weak_zone) < 760
+  expect 660 < dealt.count(kind => kind.magnitude == weak_size) < 760
+  expect Set.of(dealt).size == 27
+}
+
+test "a long session keeps its score" {
+  var app = App.new(1)
+  for round in 0..300 {
+    factor = ["1", "1.01", "11"][round % 3]
+    app.answer("{app.round.problem.answer().times(written(factor))}")
+    app.next_problem()
+  }
+
+  expect "{app.score}" == "Reading 150/300   Decimal 200/300"
 }

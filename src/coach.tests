@@ -2,6 +2,8 @@ const perfect = Grade { reading: :good, places_off: 0 }
 const misread = Grade { reading: :close, places_off: 0 }
 const misplaced = Grade { reading: :good, places_off: -1 }
 const small_root = Kind { operation: :root, zone: :middle, magnitude: :small }
+const plain_product = Kind { operation: :product, zone: :low, magnitude: :plain }
+const large_quotient = Kind { operation: :quotient, zone: :high, magnitude: :large }
 
 fn after(kind: Kind, grades: [Grade]) -> Coach {
   var coach = Coach.new()
@@ -42,6 +44,16 @@ test "weak spots are named" {
   expect after(small_root, [misread]).weak_spots() == ["square roots", "reading 2–4"]
   expect after(small_root, [misplaced]).weak_spots()
     == ["square roots", "the point in small numbers"]
+  expect after(plain_product, [misread, misplaced]).weak_spots()
+    == ["products", "reading 1–2", "the point in plain numbers"]
+  expect after(large_quotient, [misread, misplaced]).weak_spots()
+    == ["quotients", "reading 4–10", "the point in large numbers"]
+}
+
+test "of two weak spots in a group, the weaker is named" {
+  var coach = after(plain_product, [misread])
+  for _ in 0..2 { coach.record(small_root, misread) }
+  expect coach.weak_spots() == ["square roots", "reading 2–4"]
 }
 
 test "each group's weak spot is named and brought back, whatever the other groups' are" {

@@ -17,6 +17,7 @@ test "q quits, and the terminal is put back" {
   Stdin.after(2s, "q")
   expect main() == 0 and Terminal.mode is :normal
   expect Stdout.out.contains("Slide Rule Practice")
+  expect not Stdout.out.ends_with("Decimal 0/0\n")
 }
 
 test "the score is left on the terminal" {
@@ -26,6 +27,18 @@ test "the score is left on the terminal" {
   Stdin.after(2s, "q")
   expect main() == 0 and Stdout.out.contains("√11.4")
   expect Stdout.out.ends_with("Reading 1/1   Decimal 0/1\n")
+}
+
+test "with no seed, two runs set different problems" {
+  run_as_written()
+  var outputs = List<List<u8>>()
+  for _ in 0..2 {
+    Stdin.after(1s, "q")
+    expect main() == 0
+    outputs.push(replace(edit Stdout.out, []))
+  }
+
+  expect outputs[0] != outputs[1]
 }
 
 test "the replay glides to its mark with no more keys" {

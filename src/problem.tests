@@ -32,3 +32,19 @@ test "a problem is of the kind that was asked for" (kind: Kind, seed: u32) {
     :small => operands[0].exponent < 0
   }
 }
+
+// About one pair in 600 would have the same digits, so a few generated problems never show it.
+test "a long run of operands covers the scale, with no power of ten and no pair alike" {
+  set_time_limit(120s)
+  var rng = random.new(1), seen = Set<Int>()
+  for zone in Zone.all {
+    for _ in 0..3000 {
+      :quotient(a, b) = Kind { operation: :quotient, zone, magnitude: :plain }.draw(edit rng)
+        else panic("it isn't a quotient")
+      expect a.digits != b.digits
+      seen.extend([a.digits, b.digits])
+    }
+  }
+
+  expect seen.keys().sorted() == List.filled_by(899, at => 101_000 + 1000 * at)
+}
