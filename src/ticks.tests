@@ -51,3 +51,9 @@ test "at every width, each whole number has a long tick, and the way to the next
     expect at == ticks.size - 1
   }
 }
+
+test "a longer scale never has fewer ticks" {
+  scale = each(Scale.all)
+  counts = List.filled_by(200, at => along(scale, F64(60 + 10 * at) / F64(rule.length)).size)
+  expect counts.is_sorted()
+}
