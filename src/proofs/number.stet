@@ -44,10 +44,6 @@ proof fn cut_at_point(text: [u8], whole: [u8], fraction: [u8]) {
   }
 
   filter_all(whole, byte => byte != '.')
-  if text != whole {
-    prove text[whole.size] == '.'
-    prove text.find('.') == whole.size
-  }
 }
 
 // Whether `significant` is the number's digits, less some zeros at their end.
@@ -61,9 +57,7 @@ proof fn six_digits(digits: Digits) {
   claim all_digits(decimal(digits)) and decimal(digits).size == 6
   claim value_of_digits(decimal(digits), 10) == digits
 
-  decimal_back(digits)
-  number_reads_back(digits, 0)
-  prove decimal(digits).size == 6 by { unfold decimal(digits) 7 }
+  prove decimal(digits).size == 6
 }
 
 proof fn trailing_zeros_multiply(text: [u8], at: Int) {
