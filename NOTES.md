@@ -9,13 +9,17 @@
   aren't.
 
 ## Rules that must always hold
-1. Every tick sits where its logarithm puts it, to the nearest column.
+1. Every tick sits where its logarithm puts it, to the nearest column. Each label is on its own
+   tick, and the hairline hides neither.
 2. If I set and read the rule carefully, going only by the magnified view, I get full marks.
 3. A misplaced decimal point never costs me reading marks, and never goes unnoticed.
 4. A small reading error never costs me the decimal mark, even across a power of ten.
 5. The replay makes moves that I could make, and ends with the answer under the hairline.
-6. Each problem counts once in my score.
+6. Each problem counts once in my score, which rises by just the marks that I earned.
 7. What I get wrong comes up more often, and nothing stops coming up.
+8. I'm graded on the number that I typed, against the real answer to the problem that I was shown.
+9. What I'm told is true: the method works, each move of the replay is the one that its words
+   describe, and I'm blamed for the setting only if the hairline was off the answer.
 
 ## Other rules that a user would notice
 - Operands have three significant digits. None is a power of ten, and a pair never has the same

@@ -40,23 +40,40 @@ To try one, run `tmp/main --seed 3`, which begins with √11.4. Press `L` ten ti
 
 ## How far it's checked
 
-Proved:
-- An answer within 0.6% of the value that it's graded against earns both marks, and one within a
-  factor of two earns the decimal mark, even across a power of ten. An answer with the decimal mark
-  is never out by more than a factor of five, and earns reading marks only within the limits above.
+Proved, for every call that returns:
+- Any run of digits above zero, with at most one point, is read as its first six significant digits
+  with the point where you put it, and is graded. Nothing else is.
+- The true answer is the exact product, quotient or root, cut off after six significant digits.
+  Every grade in a session compares those two six-digit numbers, for the problem that was set.
+- An answer within 0.6% of that true answer earns both marks, and one within a factor of two earns
+  the decimal mark, even across a power of ten. An answer with the decimal mark is never out by more
+  than a factor of five, and earns reading marks only within the limits above.
 - Moving an answer's point never changes its reading grade, and changes its decimal error place for
   place.
-- The score's count of answers always equals the number of problems that have been graded, and
-  neither score exceeds it.
+- The scores start at zero and move only when an answer is graded. Then they rise by exactly the
+  marks that it earned. Each problem counts once, stays until it's graded, can't be graded again,
+  and has no replay before its grade.
+- A number is written out as exactly its value, and rounding goes to the nearest, with halves up.
+  Which number goes where on the screen is only tested.
 - Given where two numbers are on the scales, the replay's final setting stays on the rule, and puts
-  the hairline at their sum or difference, give or take the length of a scale.
-- A miss raises a topic's weight and a success lowers it, up to fixed limits, and no topic's weight
-  is less than an eleventh of the total for its group of three.
+  the hairline at their sum or difference, give or take the length of a scale. Finding where they
+  are is only tested.
+- A grade moves the weights of just the three topics that its problem was chosen for: up for a miss
+  and down for a success, until a fixed limit. No topic's weight is less than an eleventh of the
+  total for its group of three. Drawing problems by those weights is only tested.
+
+Checked as it runs: that the cursor and slide are on the rule, and that no count or exponent
+overflows. The proofs don't rule out a panic, except in the replay's final setting.
 
 Only tested:
-- The logarithms. The ticks that are drawn are compared with powers of ten at many settings and
-  widths, and a simulated learner who sees only the screen earns full marks on 120 problems.
+- The logarithms. The whole rule's ticks and both views' labels are checked at every width from 68
+  to 400 and at four wider ones, each at one setting. Both views' ticks are also checked at generated
+  settings. A simulated learner who sees only the screen earns full marks on 120 problems.
 - That the proper setting earns the reading mark, even a column out. This is tried for every pair of
   three-digit numbers, and every root.
-- Reading a typed number, working out the true answer, which topics a miss counts against, drawing
-  problems by their weights, the replay's other moves and its words, the screen and the keys.
+- The replay's moves and words. On 550 problems, doing what the words say gives the setting that's
+  shown and the right answer, and the estimate is true and good enough to place the point.
+- The method that's shown, the percentage error, and what's said about the hairline after a miss.
+- That the hairline can be seen and hides nothing, by the contrast of the standard 256 colors.
+- That a problem is of the kind that was chosen, and that weak spots come up more often.
+- The keys, and that the screen shows the session's own rule, marks and score.
