@@ -1,3 +1,5 @@
+import colors { ColorSupport }
+import extra/tui
 import ./rule { Offset, Position }
 
 type Width = Int where 60 <= it <= 400
@@ -284,4 +286,23 @@ test "the magnified hairline is in the middle, between two red pointers" (column
   expect cells[0][columns / 2] == Cell { char: '▼', style: red }
   expect cells[tick_row(:d)][columns / 2].char == '┊'
   expect cells[lens_rows - 1][columns / 2] == Cell { char: '▲', style: red }
+}
+
+// What a terminal with this palette shows when it's sent the frame.
+fn shown_in(palette: ColorSupport, frame: Frame) -> Frame {
+  var terminal = tui.Pane.new(
+    tui.Dimension.of(frame.columns) else panic("it's too wide"),
+    tui.Dimension.of(frame.rows) else panic("it's too tall"),
+    0,
+  )
+
+  _ = terminal.push(frame.runs().map(runs => tui.format_runs(runs, palette)).join("\r\n"))
+  terminal.frame(0)
+}
+
+test "on a terminal with 16 colors, the hairline shows where it crosses the slide" {
+  row = cells_of(shown_in(:ansi16, lens(Rule { cursor: 605 }, 68)))[tick_row(:c)]
+  (hairline, beside) = (row[34], row[35])
+  expect hairline.char == '┊' and hairline.style.color != hairline.style.background
+  expect hairline.style.background != beside.style.background
 }
