@@ -306,3 +306,30 @@ test "on a terminal with 16 colors, the hairline shows where it crosses the slid
   expect hairline.char == '┊' and hairline.style.color != hairline.style.background
   expect hairline.style.background != beside.style.background
 }
+
+// Whatever a terminal's theme, it can only show a difference between colors that aren't the same.
+test "in every palette, the hairline, the slide and every tick and label can be made out" {
+  set_time_limit(120s)
+  palette = each(ColorSupport.ansi16, ColorSupport.ansi256, ColorSupport.true_color)
+  drawn_out = each(-700, 0, 700)
+  for cursor in 0..=2000 by 67 {
+    setting = Rule { slide: drawn_out, cursor }
+    for frame in [whole(setting, 68), lens(setting, 68)] {
+      hairline = row_of(frame, 0).find('▼') else panic("there's no pointer")
+      cells = cells_of(shown_in(palette, frame))
+      for row in cells[1..=6] {
+        expect row.count(cell => cell.style.background == row[hairline].style.background) == 1
+        for cell in row[2..67] {
+          if cell.char != ' ' { expect cell.style.color != cell.style.background }
+        }
+      }
+
+      for column in 2..67 {
+        (slide, body) = (cells[tick_row(:c)][column].style, cells[tick_row(:d)][column].style)
+        if column != hairline and body.background is not :usual {
+          expect slide.background != body.background
+        }
+      }
+    }
+  }
+}
