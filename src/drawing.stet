@@ -13,10 +13,12 @@ pub const lens_rows = face_rows + 2
 const gutter = 2
 const overhang = 2
 
+// With only 16 colors these come out as black, white, yellow, red and bright red. Shades close to
+// them can come out alike.
 const ink: Color = :numbered(16)
-const ivory: Color = :numbered(230)
-const boxwood: Color = :numbered(223)
-const hairline_ink: Color = :numbered(160)
+const celluloid: Color = :numbered(255)
+const boxwood: Color = :numbered(222)
+const hairline_ink: Color = :numbered(124)
 const hairline_tint: Color = :numbered(217)
 const pointer = Style { color: :red, bold: true }
 const rim = Style { dim: true }
@@ -78,7 +80,7 @@ fn draw_face(edit frame: Frame, setting: Rule, window: Window, end: Int) {
     strip = engrave(scale, start, window, end)
     first = window.column_of(F64(start)) - overhang
     last = window.column_of(F64(start + rule.length)) + overhang
-    stock = Style { color: ink, background: if scale is :c { boxwood } else { ivory } }
+    stock = Style { color: ink, background: if scale is :c { boxwood } else { celluloid } }
 
     // C and D face each other, so that their ticks meet.
     top = 1 + 2 * place
