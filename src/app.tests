@@ -53,19 +53,29 @@ test "the next problem starts with the rule closed" {
   expect app.round.setting == Rule {} and app.round.typed == "" and app.round_number == 2
 }
 
-fn slip_after(cursor: Int, answer: Str) -> Slip? {
-  var app = root_of_40()
+fn slip_on(problem: Problem, cursor: Int, answer: Str) -> Slip? {
+  var app = App.working_on(problem)
   app.push(:cursor, cursor)
   app.answer(answer)
   verdict = app.round.verdict else panic("it wasn't graded")
   verdict.slip
 }
 
+fn slip_after(cursor: Int, answer: Str) -> Slip? { slip_on(:root(written("40")), cursor, answer) }
+
 test "wrong digits are put down to the setting, the reading or the half of A" {
   expect slip_after(1602, "63.2") is none
   expect slip_after(1602, "6.42") == :reading
   expect slip_after(1615, "6.42") == :setting
   expect slip_after(602, "2") == :wrong_half
+}
+
+test "a true reading of a hairline that's six columns out is put down to the setting" {
+  expect slip_on(:root(written("4")), 608, "2.014") == :setting
+}
+
+test "reading A in place of D, on the proper half, is put down to the reading" {
+  expect slip_on(:root(written("9.87")), 994, "9.87") == :reading
 }
 
 test "a learner who set the rule properly is never blamed for the setting" {
