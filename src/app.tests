@@ -1,4 +1,4 @@
-import ./helpers { problems_of_every_kind, written }
+import ./helpers { as_float, problems_of_every_kind, written }
 import ./problem { Magnitude, Operation, Zone }
 import ./solution
 
@@ -85,6 +85,31 @@ test "a learner who set the rule properly is never blamed for the setting" {
     app.round.setting = proper.setting
     app.answer("{problem.answer().times(written("1.05"))}")
     expect app.round.verdict is some(verdict) and verdict.slip == :reading
+  }
+}
+
+test "whatever is typed, the blame fits where the hairline was" {
+  set_time_limit(120s)
+  for problem in problems_of_every_kind() {
+    truth = problem.answer()
+    place = as_float(truth).log10() * 2000.0
+    for nudge in -8..=8 {
+      step = place.round().to_int_clamped(-100_000, 100_000) + nudge
+      (cursor, columns_out) = (step.floor_mod(2000), (F64(step) - place).abs())
+
+      // Reading the hairline truly, however finely, is never a reading error.
+      under_hairline = 10.0.pow(F64(cursor) / 2000.0)
+      for places in (if under_hairline < 2.0 { 3 } else { 2 })..=4 {
+        expect slip_on(problem, cursor, under_hairline.to_fixed(places)) != :reading
+      }
+
+      // A careful setting is within two columns, and the closest ticks are four apart.
+      for factor in ["1.01", "0.9", "3.162"] {
+        slip = slip_on(problem, cursor, "{truth.times(written(factor))}")
+        if columns_out <= 2.0 { expect slip == :reading }
+        if columns_out >= 4.0 { expect slip is some(:setting | :wrong_half) }
+      }
+    }
   }
 }
 
