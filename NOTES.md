@@ -19,7 +19,8 @@
 7. What I get wrong comes up more often, and nothing stops coming up.
 8. I'm graded on the number that I typed, against the real answer to the problem that I was shown.
 9. What I'm told is true: the method works, each move of the replay is the one that its words
-   describe, and I'm blamed for the setting only if the hairline was off the answer.
+   describe, I'm blamed for the setting only if the hairline was off the answer, and I'm told to
+   count the ticks again only if I misread them.
 
 ## Other rules that a user would notice
 - Operands have three significant digits. None is a power of ten, and a pair never has the same
@@ -30,6 +31,8 @@
   exponent or separators, and pasted text is ignored.
 - After grading, the magnified view shows the value under the hairline on each scale, and the rule
   can still be moved, except during a replay.
+- After a reading that's less than good, the hairline counts as on the answer if it was within three
+  magnified columns of it.
 - There are three groups of topics. Anything less than a full reading mark counts against the
   operation and the part of D (1–2, 2–4 or 4–10). A wrong point counts against the operation and the
   size of the numbers (plain, large or small).

@@ -10,6 +10,10 @@ import ./replay { Replay }
 import ./rule { Part, Rule }
 import ./score { Score }
 
+// How many steps the hairline may be from the answer and still be on it. The reading mark allows
+// five, and two of those may go in rounding, so a true reading of such a setting earns it.
+const setting_tolerance = 3.0
+
 // One problem, and the learner's work on it.
 pub data Round {
   kind: Kind,
@@ -144,15 +148,11 @@ fn deal(chooser: Coach, edit rng: Rng) -> Round {
 }
 
 fn Round.slip_behind(self, answer: Number) -> Slip {
+  if @setting.steps_from(@problem.answer()) <= setting_tolerance { return :reading }
   if @problem is :root(radicand) {
     other_root = radicand.times(Number(10, 0)).square_root()
     if grade.judge_digits(answer.digits, other_root.digits) is not :misread { return :wrong_half }
   }
 
-  shown = @setting.reading(:d) else panic("the hairline is always over D")
-  if grade.judge_digits(shown.digits, @problem.answer().digits) is :good {
-    :reading
-  } else {
-    :setting
-  }
+  :setting
 }

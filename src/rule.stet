@@ -43,6 +43,12 @@ pub fn Rule.reading(self, scale: Scale) -> Number? {
   exact.rounded(readable_digits(exact))
 }
 
+// How far the hairline is from a number on D, whose two ends are the same place.
+pub fn Rule.steps_from(self, target: Number) -> F64 {
+  gap = (F64(@cursor) - Scale.d.distance_to(F64(target.digits) / F64(number.one))).abs()
+  min(gap, F64(length) - gap)
+}
+
 // As on a real rule, four digits can be read if the first is 1, and otherwise three.
 pub fn readable_digits(value: Number) -> Int {
   if value.digits < 2 * number.one { 4 } else { 3 }
