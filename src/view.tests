@@ -82,6 +82,12 @@ test "the problem and the answer so far are shown" {
   expect desk.screen().contains("1. {desk.app.round.problem} = 12.7_")
 }
 
+test "Backspace erases, whichever of its two codes the terminal sends" {
+  var desk = Desk()
+  desk.press("L3.39{each("\x7f", "\x08")}8")
+  expect desk.app.round.typed == "3.38" and desk.app.round.setting == Rule { cursor: 100 }
+}
+
 test "the answer and the readings are shown only after Enter" {
   var desk = Desk()
   desk.press("LLLLLLkk1")
