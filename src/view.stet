@@ -200,7 +200,8 @@ fn answer_keys(edit app: App) {
     if ui.is_pressed(:char(char)) { app.type_char(char) }
   }
 
-  if ui.is_pressed(:backspace) { app.erase_char() }
+  // Some terminals send Backspace as Ctrl-H.
+  if ui.is_pressed(:backspace) or ui.is_pressed(:char('h'), mods: :ctrl) { app.erase_char() }
   if ui.is_pressed(:enter) { app.submit() }
   key_menu([("0-9 .", "type"), ("Enter", "check")])
 }
