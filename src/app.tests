@@ -21,6 +21,17 @@ test "9.99 for 10.01 earns both marks" {
   expect "{app.score}" == "Reading 1/1   Decimal 1/1"
 }
 
+test "an answer that's exactly at a limit earns its mark, though the quotient never ends" {
+  (dividend, divisor, answer, score) = each(
+    ("5", "1.5", "3.4", "Reading ½/1"),        // 2% high
+    ("1.01", "5.03", "0.202", "Reading 1/1"),  // 0.6% high
+  )
+
+  var app = App.working_on(:quotient(written(dividend), written(divisor)))
+  app.answer(answer)
+  expect "{app.score}".starts_with(score)
+}
+
 test "an answer has one point at most, and can be corrected" {
   var app = root_of_40()
   for char in "6..3.9".chars { app.type_char(char) }
