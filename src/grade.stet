@@ -22,10 +22,11 @@ pub data Grade {
 pub fn Grade.is_decimal_right(self) -> Bool { @places_off == 0 }
 
 pub fn judge(answer: Number, truth: Number) -> Grade {
-  // An answer that's near the truth earns its marks, even across a power of ten.
-  claim if is_between(answer, truth, 994, 1006) { result.reading is :good }
-  claim if is_between(answer, truth, 980, 1020) { result.reading is not :misread }
-  claim if is_between(answer, truth, 500, 2000) { result.is_decimal_right() }
+  // An answer that's near the exact one earns its marks, even across a power of ten, and whatever
+  // was cut off after the sixth digit of `truth`.
+  claim if may_be_between(answer, truth, 994, 1006) { result.reading is :good }
+  claim if may_be_between(answer, truth, 980, 1020) { result.reading is not :misread }
+  claim if may_be_between(answer, truth, 500, 2000) { result.is_decimal_right() }
 
   // No answer earns a mark from further away. The decimal mark stretches to a factor of five, for
   // a wild reading of the right order of magnitude.
@@ -84,4 +85,13 @@ spec fn is_between(answer: Number, truth: Number, low: Int, high: Int) -> Bool {
   given = if gap == 1 { answer.digits * 10 } else { answer.digits }
   wanted = if gap == -1 { truth.digits * 10 } else { truth.digits }
   -1 <= gap <= 1 and low * wanted <= 1000 * given <= high * wanted
+}
+
+// Whether answer / exact is from `low` to `high` thousandths, for any exact value that `truth`
+// could have been cut from. The bounds are between 0.1 and 10.
+spec fn may_be_between(answer: Number, truth: Number, low: Int, high: Int) -> Bool {
+  gap = answer.exponent - truth.exponent
+  given = if gap == 1 { answer.digits * 10 } else { answer.digits }
+  unit = if gap == -1 { 10 } else { 1 }
+  -1 <= gap <= 1 and low * truth.digits * unit <= 1000 * given < high * (truth.digits + 1) * unit
 }
