@@ -32,8 +32,8 @@ pub fn judge(answer: Number, truth: Number) -> Grade {
   // a wild reading of the right order of magnitude.
   claim if result.is_decimal_right() {
     is_between(answer, truth, 200, 5000)
-      and (result.reading is :misread or is_between(answer, truth, 980, 1020))
-      and (result.reading is not :good or is_between(answer, truth, 994, 1006))
+      and (result.reading is :misread or may_be_between(answer, truth, 980, 1020))
+      and (result.reading is not :good or may_be_between(answer, truth, 994, 1006))
   }
 
   Grade {
@@ -51,10 +51,16 @@ pub proof fn grades_are_separate(answer: Number, moved: Number, truth: Number) {
 }
 
 pub fn judge_digits(answer: Digits, truth: Digits) -> Reading {
+  if is_within(answer, truth, good_tolerance) { return :good }
+  if is_within(answer, truth, close_tolerance) { :close } else { :misread }
+}
+
+// The exact answer may be almost one more than `truth` in its sixth digit, and the learner gets the
+// benefit of that doubt.
+fn is_within(answer: Digits, truth: Digits, tolerance: Int) -> Bool {
   (given, wanted) = side_by_side(answer, truth)
-  error = (given - wanted).abs() * 1000
-  if error <= good_tolerance * wanted { return :good }
-  if error <= close_tolerance * wanted { :close } else { :misread }
+  sixth_digit = if carry(answer, truth) == 1 { 10 } else { 1 }
+  (1000 - tolerance) * wanted <= 1000 * given < (1000 + tolerance) * (wanted + sixth_digit)
 }
 
 // How far the digits are above the true ones, wherever the point is.
@@ -87,8 +93,7 @@ spec fn is_between(answer: Number, truth: Number, low: Int, high: Int) -> Bool {
   -1 <= gap <= 1 and low * wanted <= 1000 * given <= high * wanted
 }
 
-// Whether answer / exact is from `low` to `high` thousandths, for any exact value that `truth`
-// could have been cut from. The bounds are between 0.1 and 10.
+// The same, for at least one of the exact values that `truth` could have been cut from.
 spec fn may_be_between(answer: Number, truth: Number, low: Int, high: Int) -> Bool {
   gap = answer.exponent - truth.exponent
   given = if gap == 1 { answer.digits * 10 } else { answer.digits }
