@@ -144,6 +144,17 @@ test "each grade has its own line" {
   expect desk.screen().contains(reading) and desk.screen().contains(decimal)
 }
 
+test "an error that's just past a limit isn't shown as the limit" {
+  (answer, reading) = each(
+    ("3.397", "½ Reading  close, just over 0.6% high"),
+    ("3.445", "✗ Reading  the digits are just over 2.0% high"),
+  )
+
+  var desk = Desk(seed: 3)
+  desk.press("{answer}\r")
+  expect desk.screen().contains(reading)
+}
+
 // Goes on through the problems until one has this sign.
 fn Desk.working_on(sign: Str) -> Desk {
   var desk = Desk()
