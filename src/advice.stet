@@ -23,12 +23,18 @@ pub fn on_reading(verdict: Verdict, truth: Number) -> Text {
   error = grade.percent_error(verdict.answer.digits, truth.digits)
   if error.abs() < 0.05 { return "spot on" }
 
-  distance = "{error.abs().to_fixed(1)}% {if error > 0.0 { "high" } else { "low" }}"
+  size = error.abs().to_fixed(1)
+  side = if error > 0.0 { "high" } else { "low" }
   match verdict.grade.reading {
-    :good => "good, {distance}"
-    :close => "close, {distance}"
-    :misread => "the digits are {distance}"
+    :good => "good, {size}% {side}"
+    :close => "close, {past(grade.good_tolerance, size)}% {side}"
+    :misread => "the digits are {past(grade.close_tolerance, size)}% {side}"
   }
+}
+
+// An error that's past a tolerance can round to it, and would then seem to have earned the mark.
+fn past(tolerance: Int, percent: Str) -> Text {
+  if percent == (F64(tolerance) / 10.0).to_fixed(1) { "just over {percent}" } else { percent }
 }
 
 pub fn on_decimal(marks: Grade) -> Text {

@@ -4,8 +4,8 @@ import ./number { Digits, Number }
 // The tolerances, in thousandths. A column of the magnified view is 1.15 thousandths, so full marks
 // allow five columns: one for each of two settings and a reading, and two for rounding that
 // reading to three digits.
-const good_tolerance = 6
-const close_tolerance = 20
+pub const good_tolerance = 6
+pub const close_tolerance = 20
 
 pub table Reading | half_marks: Int {
   good            | 2
