@@ -5,12 +5,19 @@
   for 10.01. Here the point is right if the answer is within a factor of two of the true one, or if
   it has the same order of magnitude and is out by less than five times. So a square root from the wrong
   half of A (2.00 for 6.32) loses the reading mark alone, and 99.9 for 10.01 loses the decimal alone.
+  This can favor the worse answer: for 10.5, 49 earns the decimal mark and 4.9 doesn't. The
+  alternative is to give it to whichever placing is nearest, which would make it a toss-up for a
+  root from the wrong half.
+- **Should a comma be a decimal point?** It's ignored, so `26,700` works, but `3,38` is shown and
+  graded as 338 and loses the decimal mark. Some keypads have a comma for their point. The `e` of
+  `2.67e4` is ignored too, which leaves 2.674. The alternatives are to take a comma as the point, or
+  to refuse such an answer with a message.
 - **Should weak spots be remembered between runs?** The spec doesn't ask for saved data, so they
-  aren't.
+  aren't. `q`, which is next to the slide's `a`, quits without asking, so one slip loses them.
 
 ## Rules that must always hold
 1. Every tick sits where its logarithm puts it, to the nearest column. Each label is on its own
-   tick, and the hairline hides neither.
+   tick, and the hairline hides neither. I can see the hairline, even with only 16 colors.
 2. If I set and read the rule carefully, going only by the magnified view, I get full marks.
 3. A misplaced decimal point never costs me reading marks, and never goes unnoticed.
 4. A small reading error never costs me the decimal mark, even across a power of ten.
@@ -29,6 +36,8 @@
 - A problem can't be skipped or replayed until it's answered. A blank or zero answer isn't graded.
 - An answer may be any length, and its first six significant digits are graded. It has no sign,
   exponent or separators, and pasted text is ignored.
+- An answer of up to six digits that's right at a limit earns its mark. So may one that's up to
+  0.001% past it.
 - After grading, the magnified view shows the value under the hairline on each scale, and the rule
   can still be moved, except during a replay.
 - After a reading that's less than good, the hairline counts as on the answer if it was within three

@@ -42,12 +42,14 @@ To try one, run `tmp/main --seed 3`, which begins with √11.4. Press `L` ten ti
 
 Proved, for every call that returns:
 - Any run of digits above zero, with at most one point, is read as its first six significant digits
-  with the point where you put it, and is graded. Nothing else is.
+  with the point where you put it, and is graded. Nothing else is. Which keys go into that run is
+  only tested: others, such as a comma, are ignored.
 - The true answer is the exact product, quotient or root, cut off after six significant digits.
   Every grade in a session compares those two six-digit numbers, for the problem that was set.
-- An answer within 0.6% of that true answer earns both marks, and one within a factor of two earns
-  the decimal mark, even across a power of ten. An answer with the decimal mark is never out by more
-  than a factor of five, and earns reading marks only within the limits above.
+- An answer whose first six digits are within 0.6% of the exact one earns both marks, and one within
+  a factor of two earns the decimal mark, even across a power of ten. An answer with the decimal mark
+  is never out by more than a factor of five, and earns reading marks only within the limits above,
+  give or take 0.001%.
 - Moving an answer's point never changes its reading grade, and changes its decimal error place for
   place.
 - The scores start at zero and move only when an answer is graded. Then they rise by exactly the
@@ -73,7 +75,10 @@ Only tested:
   three-digit numbers, and every root.
 - The replay's moves and words. On 550 problems, doing what the words say gives the setting that's
   shown and the right answer, and the estimate is true and good enough to place the point.
-- The method that's shown, the percentage error, and what's said about the hairline after a miss.
-- That the hairline can be seen and hides nothing, by the contrast of the standard 256 colors.
+- The method that's shown, and that the percentage error is true and agrees with the mark.
+- What's said about the hairline after a miss, at each column near the answer on those 550 problems.
+- That the hairline can be seen and hides nothing, by the contrast of the standard 256 colors. With
+  16, which depend on the terminal's theme, it's only checked that the colors differ. With none, the
+  hairline shows only by its pointers and where it crosses a blank.
 - That a problem is of the kind that was chosen, and that weak spots come up more often.
 - The keys, and that the screen shows the session's own rule, marks and score.
