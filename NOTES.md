@@ -1,19 +1,10 @@
 # Notes
 
 ## Open questions about the spec
-- **Where does the decimal point belong when the digits are badly wrong?** The spec only gives 9.99
-  for 10.01. Here the point is right if the answer is within a factor of two of the true one, or if
-  it has the same order of magnitude and is out by less than five times. So a square root from the wrong
-  half of A (2.00 for 6.32) loses the reading mark alone, and 99.9 for 10.01 loses the decimal alone.
-  This can favor the worse answer: for 10.5, 49 earns the decimal mark and 4.9 doesn't. The
-  alternative is to give it to whichever placing is nearest, which would make it a toss-up for a
-  root from the wrong half.
 - **Should a comma be a decimal point?** It's ignored, so `26,700` works, but `3,38` is shown and
   graded as 338 and loses the decimal mark. Some keypads have a comma for their point. The `e` of
   `2.67e4` is ignored too, which leaves 2.674. The alternatives are to take a comma as the point, or
   to refuse such an answer with a message.
-- **Should weak spots be remembered between runs?** The spec doesn't ask for saved data, so they
-  aren't. `q`, which is next to the slide's `a`, quits without asking, so one slip loses them.
 
 ## Rules that must always hold
 1. Every tick sits where its logarithm puts it, to the nearest column. Each label is on its own
@@ -28,6 +19,7 @@
 9. What I'm told is true: the method works, each move of the replay is the one that its words
    describe, I'm blamed for the setting only if the hairline was off the answer, and I'm told to
    count the ticks again only if I misread them.
+10. A question about quitting that I decline costs me nothing and changes nothing.
 
 ## Other rules that a user would notice
 - Operands have three significant digits. None is a power of ten, and a pair never has the same
@@ -45,6 +37,11 @@
 - There are three groups of topics. Anything less than a full reading mark counts against the
   operation and the part of D (1–2, 2–4 or 4–10). A wrong point counts against the operation and the
   size of the numbers (plain, large or small).
-- In a window that's too small, the only key is `q`, and the session waits until there's room.
+- `q` asks before quitting, in place of the list of keys. `y` or `Y` quits, and Ctrl-C does at any
+  time. Any other key only takes the question away. Pasted text doesn't answer it, and a replay's
+  move waits while it's shown.
+- In a window that's too small, the only key is `q`, which quits at once. The session waits until
+  there's room, and so does a question about quitting.
 - A seed gives the same problems again only for the same grades, since those steer the choice.
+- Weak spots aren't saved between runs.
 - The score is printed on leaving, if anything was answered.

@@ -36,7 +36,10 @@ To try one, run `tmp/main --seed 3`, which begins with √11.4. Press `L` ten ti
 - **Reading:** a full mark for digits within 0.6%, which is five magnified columns, and half a mark
   within 2%. Where you put the point makes no difference.
 - **Decimal:** a mark if the point is in the right place for the digits that you read. So 9.99 for
-  10.01 earns both marks, and 99.9 earns only the one for reading.
+  10.01 earns both marks, and 99.9 earns only the one for reading. However wrong the digits are, the
+  point is right if the answer is within a factor of two of the true one, or if it has the same order
+  of magnitude and is out by less than five times. So 2.00 for 6.32, from the wrong half of A, loses
+  only the reading mark. For 10.5, 49 earns the decimal mark and 4.9 doesn't.
 
 ## How far it's checked
 
