@@ -26,7 +26,8 @@ is a magnified view of what's under the hairline, divided like a ten-inch rule. 
 | the cursor | `j` `k`, or ← → | `h` `l`, or Shift with ← → | `H` `L` |
 
 Type the answer with its decimal point, and press Enter. Then `r` replays the proper setting, one
-move for each press, and Esc goes back to your own. Enter brings the next problem, and `q` quits.
+move for each press, and Esc goes back to your own. Enter brings the next problem. To quit, press
+`q` and then `y`. Any other key after `q` only takes the question away. Ctrl-C quits at once.
 
 To try one, run `tmp/main --seed 3`, which begins with √11.4. Press `L` ten times, `l` five times and
 `k` seven times to put the hairline over 11.4 on A. Read D, type `3.38` and press Enter.

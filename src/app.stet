@@ -37,6 +37,7 @@ pub type App {
   pub readonly round: Round,
   pub readonly round_number: Int = 1,
   pub readonly score: Score = Score.new(),
+  pub readonly is_asking_to_quit: Bool = false,
 }
   // Every problem that has been answered counts exactly once.
   claim @score.answered == if @round.verdict is none { @round_number - 1 } else { @round_number }
@@ -136,6 +137,19 @@ pub fn App.stop_replay(edit self) { @round.replay = none }
 
 pub fn App.animate(edit self) {
   if edit @round.replay is some(playing) { playing.glide() }
+}
+
+pub fn App.ask_to_quit(edit self) {
+  claim identical(self, App { ..old self, is_asking_to_quit: true })
+
+  @is_asking_to_quit = true
+}
+
+pub fn App.go_on(edit self) {
+  // With the claim above, a question that's declined leaves the whole session as it was.
+  claim identical(self, App { ..old self, is_asking_to_quit: false })
+
+  @is_asking_to_quit = false
 }
 
 pub fn Round.shown_setting(self) -> Rule {

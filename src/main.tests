@@ -10,11 +10,11 @@ with Env = FakeEnv.new(),
   Stdout, Console = FakeStdout.new(),
   Terminal = FakeTerminal.new()
 
-test "q quits, and the terminal is put back" {
+test "q and y quit, and the terminal is put back" {
   // If the q were lost, the program would rightly keep running.
   run_as_written()
   Stdin.after(1s, "L")
-  Stdin.after(2s, "q")
+  Stdin.after(2s, "qy")
   expect main() == 0 and Terminal.mode is :normal
   expect Stdout.out.contains("Slide Rule Practice")
   expect not Stdout.out.ends_with("Decimal 0/0\n")
@@ -24,7 +24,7 @@ test "the score is left on the terminal" {
   run_as_written()
   Env.arguments = ["--seed", "3"]
   Stdin.after(1s, "33.8\r")
-  Stdin.after(2s, "q")
+  Stdin.after(2s, "qy")
   expect main() == 0 and Stdout.out.contains("√11.4")
   expect Stdout.out.ends_with("Reading 1/1   Decimal 0/1\n")
 }
@@ -33,7 +33,7 @@ test "with no seed, two runs set different problems" {
   run_as_written()
   var outputs = List<List<u8>>()
   for _ in 0..2 {
-    Stdin.after(1s, "q")
+    Stdin.after(1s, "qy")
     expect main() == 0
     outputs.push(replace(edit Stdout.out, []))
   }
@@ -45,13 +45,29 @@ test "the replay glides to its mark with no more keys" {
   run_as_written()
   Env.arguments = ["--seed", "3"]
   Stdin.after(1s, "1\rr")
-  Stdin.after(4s, "q")
+  Stdin.after(4s, "qy")
   expect main() == 0 and Stdout.out.contains("A 11.4  C 3.38  D 3.38")
 }
 
-test "Ctrl-C isn't a success" {
+test "a question that's declined in a replay leaves the score to be printed" {
   run_as_written()
-  Stdin.after(1s, "\x03")
+  Env.arguments = ["--seed", "3"]
+  Stdin.after(1s, "3.38\rr")
+  for at, key in ["q", "\x1b", "q", "y"] { Stdin.after(4s + 1s * at, key) }
+  expect main() == 0 and Stdout.out.ends_with("Reading 1/1   Decimal 1/1\n")
+}
+
+test "a q that's typed before the first screen asks too" {
+  run_as_written()
+  Env.arguments = ["--seed", "3"]
+  Stdin.after(0s, "q")
+  Stdin.after(1s, "n3.38\rqy")
+  expect main() == 0 and Stdout.out.ends_with("Reading 1/1   Decimal 1/1\n")
+}
+
+test "Ctrl-C quits at once, even at the question, and isn't a success" {
+  run_as_written()
+  Stdin.after(1s, each("\x03", "q\x03"))
   expect main() == 130
 }
 

@@ -62,12 +62,12 @@ pub fn show(edit app: App) {
       ui.text(
         "The rule needs {min_columns} columns and {min_rows} rows. Enlarge the window, or press q."
       )
+
+      if ui.is_pressed(:char('q')) { ui.quit() }
     } else {
       practice(edit app, columns, rows)
     }
   })
-
-  if ui.is_pressed(:char('q')) { ui.quit() }
 }
 
 fn practice(edit app: App, columns: Size, rows: Size) {
@@ -96,6 +96,8 @@ fn practice(edit app: App, columns: Size, rows: Size) {
 
   ui.spacer()
   centered(text_columns, columns, () => ui.row(height: :fixed(key_rows), () => {
+    if app.is_asking_to_quit { return quit_question(edit app) }
+    if ui.is_pressed(:char('q')) { app.ask_to_quit() }
     if app.round.replay is some(playing) { return replay_keys(edit app, playing) }
     movement_keys(edit app)
     ui.spacer()
@@ -222,6 +224,21 @@ fn replay_keys(edit app: App, playing: Replay) {
     ("Esc", "back to your setting"),
     ("Enter", "next problem"),
   ])
+}
+
+fn quit_question(edit app: App) {
+  ui.intercept_keys(event => {
+    match event {
+      :key(:char('y' | 'Y'), :plain) => ui.quit()
+      :key(:char('c'), :ctrl) => return false  // The library quits at Ctrl-C.
+      :key(_, _) => app.go_on()
+      else => return false
+    }
+
+    true
+  })
+
+  ui.label("Quit? Press y to quit, or any other key to go on.", style: fair)
 }
 
 fn key_menu(keys: [(Str, Str)]) {

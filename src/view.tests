@@ -333,8 +333,85 @@ test "a replay leaves the learner's setting alone" {
   expect desk.app.round.shown_setting() == Rule { cursor: 100 }
 }
 
+const asks_to_quit = "Quit? Press y to quit, or any other key to go on."
+
+// The keys that lead to each stage of a problem: answering, refused, graded and replaying.
+const stages = ["L3.3", "L\r", "L3.38\r", "L3.38\rr"]
+
+test "q asks before quitting, at every stage and on the smallest screen, and y or Y quits" {
+  var desk = Desk((68, 22), seed: 3)
+  desk.press("{each(stages)}q")
+  expect desk.screen().contains(asks_to_quit) and not desk.session.has_quit()
+  desk.press(each("y", "Y"))
+  expect desk.session.has_quit()
+}
+
+test "any other key only takes the question away" {
+  set_time_limit(120s)
+  var desk = Desk(seed: 3)
+  desk.press(each(stages))
+  desk.wait(50)
+  (round, runs) = (copy desk.app.round, desk.frame().runs())
+
+  // Every ASCII code but y, Y and Ctrl-C, and then an arrow, Shift with one, F1, Alt-y and é.
+  codes = List.filled_by(128, code => "{Char(u8(code))}").filter(key => not "yY\x03".contains(key))
+  for key in codes + ["\x1b[C", "\x1b[1;2C", "\x1bOP", "\x1by", "é"] {
+    desk.press("q")
+    expect desk.screen().contains(asks_to_quit)
+    desk.press(key)
+    expect desk.app.round == round and desk.frame().runs() == runs and not desk.session.has_quit()
+  }
+}
+
+test "the keys work again after the question, even if they arrive together" {
+  var desk = Desk(seed: 3)
+  desk.press("y3.3q8qqqLq\ry8\r")
+  expect desk.screen().contains("√11.4 = 3.38 ") and desk.app.round.setting == Rule {}
+  expect "{desk.app.score}" == "Reading 1/1   Decimal 1/1" and not desk.session.has_quit()
+}
+
+test "pasted text doesn't answer the question" {
+  var desk = Desk()
+  desk.press("q\x1b[200~y\x1b[201~")
+  expect desk.screen().contains(asks_to_quit) and not desk.session.has_quit()
+}
+
+test "a move waits for the question, and then glides on" {
+  var desk = Desk()
+  desk.press("1\rr")
+  desk.wait(3)
+  before = desk.screen()
+  desk.press("q")
+  desk.wait(50)
+  desk.press("n")
+  expect desk.screen() == before
+  desk.wait(50)
+  expect desk.app.round.shown_setting() == solution.moves(desk.app.round.problem)[0].setting
+}
+
+test "in a window that's too small, q alone quits, and no question is shown" {
+  var desk = Desk()
+  desk.press(each("", "q"))
+  desk.session.resize(each((40, 10), (67, 22), (68, 21)))
+  expect not desk.screen().contains("Quit?")
+  desk.press("y")
+  expect not desk.session.has_quit()
+  desk.press("q")
+  expect desk.session.has_quit()
+}
+
+test "the question is still there when there's room again" {
+  var desk = Desk()
+  desk.press("q")
+  desk.session.resize((40, 10))
+  _ = desk.screen()
+  desk.press("n")
+  desk.session.resize((80, 24))
+  expect desk.screen().contains(asks_to_quit)
+}
+
 test "no keys break the session" (choices: List<u8>) {
-  keys = ["\r", "\r", "r", "r", "7", "0", ".", "\x7f", "\x1b", "A", "F", "H", "L"]
+  keys = ["\r", "\r", "r", "r", "7", "0", ".", "\x7f", "\x1b", "A", "F", "H", "L", "q"]
   var desk = Desk()
   for choice in choices.first_items(60) {
     desk.press(keys[choice % keys.size])
