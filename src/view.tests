@@ -240,6 +240,39 @@ test "Enter without an answer asks for one" {
   expect desk.screen().contains("Type your answer first")
 }
 
+const refusal = "Use only digits and one decimal point."
+
+test "an answer with a comma is refused, and can be corrected" {
+  var desk = Desk((68, 22), seed: 3)
+  desk.press("3,38\r")
+  expect desk.screen().contains("√11.4 = 3,38_") and desk.screen().contains(refusal)
+  expect desk.screen().contains("Reading 0/0   Decimal 0/0")
+  desk.press("\x7f\x7f\x7f.38\r")
+  expect desk.screen().contains("Reading 1/1   Decimal 1/1")
+}
+
+test "so is one with an exponent, a separator, a sign or a further point, even if it's zero" {
+  answer = each("6.81e4", "6.81E+4", "68,100", "-68100", "68.100.0", "0,0")
+  var desk = Desk(seed: 4)
+  desk.press("{answer}\r")
+  expect desk.screen().contains("30400 × 2.24 = {answer}_") and desk.below_question()[2] == refusal
+  desk.press("{"\x7f".repeat(answer.size)}68100\r")
+  expect desk.screen().contains("Reading 1/1   Decimal 1/1")
+}
+
+test "other stray keys are ignored" {
+  var desk = Desk(seed: 3)
+  desk.press("3g.3;8\r")
+  expect desk.screen().contains("√11.4 = 3.38 ")
+  expect desk.screen().contains("Reading 1/1   Decimal 1/1")
+}
+
+test "zero alone still asks for a number" {
+  var desk = Desk(seed: 3)
+  desk.press("0\r")
+  expect desk.below_question()[2] == "Type your answer first, as a number above zero."
+}
+
 test "keys that arrive together go to the right problem" {
   var desk = Desk()
   desk.press("1\r5\r2\r\r3")
