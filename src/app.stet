@@ -87,6 +87,9 @@ pub fn App.push(edit self, part: Part, steps: Int) { @round.setting.push(part, s
 
 // Adds a digit to the answer, or its point if it has none yet.
 pub fn App.type_char(edit self, char: Char) {
+  // Nothing is dropped, since what's left could be read as another number.
+  claim if @round.verdict is none { @round.typed == "{old @round.typed}{char}" }
+
   if @round.verdict is not none or (char == '.' and @round.typed.has('.')) { return }
   @round.typed.push_char(char)
   @round.was_refused = false

@@ -1,6 +1,6 @@
 import extra/tui { Color, Frame }
 import ./desk { Desk }
-import ./helpers { written }
+import ./helpers { as_float, written }
 import ./number { Number }
 import ./rule { Rule }
 import ./solution
@@ -271,6 +271,78 @@ test "zero alone still asks for a number" {
   var desk = Desk(seed: 3)
   desk.press("0\r")
   expect desk.below_question()[2] == "Type your answer first, as a number above zero."
+}
+
+test "whatever can be part of a written number goes into the answer, and no other key does" {
+  for code in 32..127 {
+    key = "{Char(u8(code))}"
+    var desk = Desk()
+    desk.press("1.5{key}")
+    expect desk.app.round.typed == if "0123456789.,eE+-".contains(key) { "1.5{key}" } else { "1.5" }
+  }
+}
+
+type Stroke = digit(Digit) | zero | point | symbol(Symbol) | backspace | enter
+type Digit = Int where 1 <= it <= 9
+
+table Symbol | key: Str {
+  comma      | ","
+  e          | "e"
+  capital_e  | "E"
+  plus       | "+"
+  minus      | "-"
+}
+
+table key_for(stroke: Stroke) -> Text {
+  :digit(digit)   => "{digit}"
+  :zero           => "0"
+  :point          => "."
+  :symbol(symbol) => symbol.key
+  :backspace      => "\x7f"
+  :enter          => "\r"
+}
+
+// What Enter should say of an answer, or none if it should be graded.
+fn complaint_about(answer: Str) -> Text? {
+  if answer.count(".") > 1 or Symbol.all.any(symbol => answer.contains(symbol.key)) {
+    return refusal
+  }
+
+  if answer.trim_chars(ascii_set("0.")).is_empty() {
+    return "Type your answer first, as a number above zero."
+  }
+
+  none
+}
+
+test "I'm graded on the number that I typed, or told why not at no cost" (strokes: List<Stroke>) {
+  // A miss comes first, so that there's a score and some weak spots to lose.
+  var desk = Desk()
+  desk.answer_times("13")
+  desk.press("\rFL")
+  before = copy desk.app
+  weak_spots = copy desk.below_question()[2]
+
+  var answer = "", said = copy weak_spots
+  for stroke in strokes.first_items(30) {
+    desk.press(key_for(stroke))
+    match stroke {
+      :enter => said = complaint_about(answer) else {
+        verdict = desk.app.round.verdict else panic("{answer} wasn't graded")
+        meant = answer.to_float() else panic("{answer} isn't a number")
+        expect (as_float(verdict.answer) / meant - 1.0).abs() < 1e-5
+        return
+      }
+      :backspace => if answer.pop() is not none { said = weak_spots }
+      else => (answer, said) = (answer + key_for(stroke), weak_spots)
+    }
+
+    expect desk.app.round.typed == answer and desk.below_question()[2] == said
+    expect desk.app.round.problem == before.round.problem and desk.app.round.verdict is none
+    expect desk.app.round.setting == before.round.setting
+    expect desk.app.score == before.score
+      and desk.app.coach.weak_spots() == before.coach.weak_spots()
+  }
 }
 
 test "keys that arrive together go to the right problem" {
