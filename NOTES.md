@@ -1,10 +1,7 @@
 # Notes
 
 ## Open questions about the spec
-- **Should a comma be a decimal point?** It's ignored, so `26,700` works, but `3,38` is shown and
-  graded as 338 and loses the decimal mark. Some keypads have a comma for their point. The `e` of
-  `2.67e4` is ignored too, which leaves 2.674. The alternatives are to take a comma as the point, or
-  to refuse such an answer with a message.
+None.
 
 ## Rules that must always hold
 1. Every tick sits where its logarithm puts it, to the nearest column. Each label is on its own
@@ -15,19 +12,23 @@
 5. The replay makes moves that I could make, and ends with the answer under the hairline.
 6. Each problem counts once in my score, which rises by just the marks that I earned.
 7. What I get wrong comes up more often, and nothing stops coming up.
-8. I'm graded on the number that I typed, against the real answer to the problem that I was shown.
+8. I'm graded on the number that I typed, or not at all, and against the real answer to the problem
+   that I was shown.
 9. What I'm told is true: the method works, each move of the replay is the one that its words
    describe, I'm blamed for the setting only if the hairline was off the answer, and I'm told to
    count the ticks again only if I misread them.
-10. A question about quitting that I decline costs me nothing and changes nothing.
+10. A refused answer, or a question about quitting that I decline, costs me nothing and changes
+    nothing.
 
 ## Other rules that a user would notice
 - Operands have three significant digits. None is a power of ten, and a pair never has the same
   digits.
 - Each problem starts with the rule closed. The slide and cursor stop at the ends of the scales.
 - A problem can't be skipped or replayed until it's answered. A blank or zero answer isn't graded.
-- An answer may be any length, and its first six significant digits are graded. It has no sign,
-  exponent or separators, and pasted text is ignored.
+- An answer may be any length, and its first six significant digits are graded. Pasted text is
+  ignored.
+- The message for a refused answer, even a blank or zero one, goes at the next change to the answer.
+  An answer such as `0,0` gets the one about digits and the point.
 - An answer of up to six digits that's right at a limit earns its mark. So may one that's up to
   0.001% past it.
 - After grading, the magnified view shows the value under the hairline on each scale, and the rule

@@ -29,7 +29,12 @@ Type the answer with its decimal point, and press Enter. Then `r` replays the pr
 move for each press, and Esc goes back to your own. Enter brings the next problem. To quit, press
 `q` and then `y`. Any other key after `q` only takes the question away. Ctrl-C quits at once.
 
-To try one, run `tmp/main --seed 3`, which begins with √11.4. Press `L` ten times, `l` five times and
+An answer can have only digits and one decimal point. A comma is the point for some people and marks
+thousands for others, so the program doesn't guess. If you type a comma, `e`, `E`, `+`, `-` or a
+further point, Enter refuses the answer at no cost, and leaves it for you to correct with Backspace.
+Other stray keys are ignored.
+
+To try it, run `tmp/main --seed 3`, which begins with √11.4. Press `L` ten times, `l` five times and
 `k` seven times to put the hairline over 11.4 on A. Read D, type `3.38` and press Enter.
 
 ## Marks
@@ -46,8 +51,9 @@ To try one, run `tmp/main --seed 3`, which begins with √11.4. Press `L` ten ti
 
 Proved, for every call that returns:
 - Any run of digits above zero, with at most one point, is read as its first six significant digits
-  with the point where you put it, and is graded. Nothing else is. Which keys go into that run is
-  only tested: others, such as a comma, are ignored.
+  with the point where you put it, and is graded. Anything else is refused, and the answer, the
+  problem, the setting, the scores and the weak spots stay as they were. Which keys go into the
+  answer, and which message is shown, is only tested.
 - The true answer is the exact product, quotient or root, cut off after six significant digits.
   Every grade in a session compares those two six-digit numbers, for the problem that was set.
 - An answer whose first six digits are within 0.6% of the exact one earns both marks, and one within

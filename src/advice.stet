@@ -19,6 +19,14 @@ pub table method(problem: Problem) -> [Str; 2] {
   ]
 }
 
+pub fn on_refusal(typed: Str) -> Str {
+  if typed.count(".") > 1 or typed.bytes.any(byte => byte is not '0'..='9' | '.') {
+    return "Use only digits and one decimal point."
+  }
+
+  "Type your answer first, as a number above zero."
+}
+
 pub fn on_reading(verdict: Verdict, truth: Number) -> Text {
   error = grade.percent_error(verdict.answer.digits, truth.digits)
   if error.abs() < 0.05 { return "spot on" }

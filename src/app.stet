@@ -20,7 +20,7 @@ pub data Round {
   problem: Problem,
   setting: Rule = Rule {},
   typed: Text = "",
-  // Whether Enter was just pressed with no number to grade.
+  // Whether Enter was pressed on `typed` as it stands, and found no number to grade.
   was_refused: Bool = false,
   verdict: Verdict? = none,
   replay: Replay? = none,
@@ -85,18 +85,17 @@ pub fn App.new(seed: i128) -> App {
 
 pub fn App.push(edit self, part: Part, steps: Int) { @round.setting.push(part, steps) }
 
-// Adds a digit to the answer, or its point if it has none yet.
 pub fn App.type_char(edit self, char: Char) {
   // Nothing is dropped, since what's left could be read as another number.
   claim if @round.verdict is none { @round.typed == "{old @round.typed}{char}" }
 
-  if @round.verdict is not none or (char == '.' and @round.typed.has('.')) { return }
+  if @round.verdict is not none { return }
   @round.typed.push_char(char)
   @round.was_refused = false
 }
 
 pub fn App.erase_char(edit self) {
-  if @round.verdict is none { _ = @round.typed.pop() }
+  if @round.verdict is none and @round.typed.pop() is not none { @round.was_refused = false }
 }
 
 pub fn App.submit(edit self) {
@@ -104,6 +103,11 @@ pub fn App.submit(edit self) {
   claim (@round.verdict is not none)
     == (is_numeral(@round.typed) and value_of(@round.typed).whole > 0)
   claim @round.typed == old @round.typed and @round.problem == old @round.problem
+
+  // Anything else is refused, and that's all that changes.
+  claim if @round.verdict is none {
+    identical(self, App { ..old self, round: Round { ..old @round, was_refused: true } })
+  }
 
   if @round.verdict is not none { return }
   answer = number.parse(@round.typed) else {

@@ -32,11 +32,11 @@ test "an answer that's exactly at a limit earns its mark, though the quotient ne
   expect "{app.score}".starts_with(score)
 }
 
-test "an answer has one point at most, and can be corrected" {
+test "an answer is kept as it's typed, and can be corrected" {
   var app = root_of_40()
   for char in "6..3.9".chars { app.type_char(char) }
   app.erase_char()
-  expect app.round.typed == "6.3"
+  expect app.round.typed == "6..3."
 }
 
 test "an answer that's blank or zero isn't graded, and can't be skipped" {

@@ -155,7 +155,7 @@ fn guidance(app: App) {
   for sentence in advice.method(app.round.problem) { ui.label(sentence, style: muted) }
   weak_spots = app.coach.weak_spots()
   if app.round.was_refused {
-    ui.label("Type your answer first, as a number above zero.", style: fair)
+    ui.label(advice.on_refusal(app.round.typed), style: fair)
   } else if not weak_spots.is_empty() {
     ui.label("Weak spots: {weak_spots.join(", ")}", style: muted)
   }
@@ -198,7 +198,8 @@ fn movement_keys(edit app: App) {
 }
 
 fn answer_keys(edit app: App) {
-  for char in "0123456789.".chars {
+  // Some of these get the answer refused. To ignore them would turn 3,38 into 338.
+  for char in "0123456789.,eE+-".chars {
     if ui.is_pressed(:char(char)) { app.type_char(char) }
   }
 
