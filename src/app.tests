@@ -32,6 +32,23 @@ test "an answer that's exactly at a limit earns its mark, though the quotient ne
   expect "{app.score}".starts_with(score)
 }
 
+test "where nothing was cut from the true answer, one that's past a limit misses its mark" {
+  (answer, reading) = each(("974.612", "1"), ("974.613", "½"), ("988.176", "½"), ("988.177", "0"))
+
+  var app = App.new(2)
+  expect "{app.round.problem}" == "56 × 17.3"
+  app.answer(answer)
+  expect "{app.score}" == "Reading {reading}/1   Decimal 1/1"
+}
+
+test "so it does for a quotient or a root that comes out exactly" {
+  problem = each(Problem.quotient(written("5"), written("2")), Problem.root(written("6.25")))
+  (answer, reading) = each(("2.515", "1"), ("2.51501", "½"), ("2.55", "½"), ("2.55001", "0"))
+  var app = App.working_on(problem)
+  app.answer(answer)
+  expect "{app.score}" == "Reading {reading}/1   Decimal 1/1"
+}
+
 test "an answer is kept as it's typed, and can be corrected" {
   var app = root_of_40()
   for char in "6..3.9".chars { app.type_char(char) }
