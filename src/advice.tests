@@ -1,12 +1,13 @@
-import ./grade { Reading }
+import ./grade { Reading, Truth }
 import ./helpers { written }
 
 test "the error that's shown earns the mark that's given, by the limits in README.md" {
   set_time_limit(120s)
   truth = written(each("1.001", "3.37638", "5", "9.99"))
+  is_exact = each(true, false)
   for parts in 97_500..=102_500 by 5 {
     answer = truth.times(Number(parts, -5))
-    marks = grade.judge(answer, truth)
+    marks = grade.judge(answer, Truth { value: truth, is_exact })
     said = on_reading(Verdict { answer, grade: marks, slip: none }, truth)
     figure = said.words().filter_map(word => word.strip_suffix("%")?.to_float()).first() else 0.0
     expect (figure - F64((parts - 100_000).abs()) / 1000.0).abs() < 0.052

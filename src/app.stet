@@ -47,7 +47,7 @@ pub type App {
   claim if @round.verdict is some(verdict) {
     is_numeral(@round.typed)
       and verdict.answer.is_cut_from(value_of(@round.typed))
-      and verdict.grade == grade.judge(verdict.answer, @round.problem.answer())
+      and verdict.grade == grade.judge(verdict.answer, @round.problem.truth())
   }
 
   // The score and the weak spots move only when an answer is graded, and then by its marks.
@@ -115,7 +115,7 @@ pub fn App.submit(edit self) {
     return
   }
 
-  marks = grade.judge(answer, @round.problem.answer())
+  marks = grade.judge(answer, @round.problem.truth())
   slip: Slip? = if marks.reading is :good { none } else { @round.slip_behind(answer) }
   @round.verdict = Verdict { answer, grade: marks, slip }
   @score.add(marks)
@@ -171,8 +171,8 @@ fn deal(chooser: Coach, edit rng: Rng) -> Round {
 fn Round.slip_behind(self, answer: Number) -> Slip {
   if @setting.steps_from(@problem.answer()) <= setting_tolerance { return :reading }
   if @problem is :root(radicand) {
-    other_root = radicand.times(Number(10, 0)).square_root()
-    if grade.judge_digits(answer.digits, other_root.digits) is not :misread { return :wrong_half }
+    other_root = Problem.root(radicand.times(Number(10, 0))).truth()
+    if grade.judge_digits(answer.digits, other_root) is not :misread { return :wrong_half }
   }
 
   :setting

@@ -21,45 +21,48 @@ pub data Grade {
 
 pub fn Grade.is_decimal_right(self) -> Bool { @places_off == 0 }
 
-pub fn judge(answer: Number, truth: Number) -> Grade {
+// The true answer's first six digits, and whether they're the whole of it.
+pub data Truth { value: Number, is_exact: Bool }
+
+pub fn judge(answer: Number, truth: Truth) -> Grade {
   // An answer that's near the exact one earns its marks, even across a power of ten, and whatever
   // was cut off after the sixth digit of `truth`.
-  claim if may_be_between(answer, truth, 994, 1006) { result.reading is :good }
-  claim if may_be_between(answer, truth, 980, 1020) { result.reading is not :misread }
-  claim if may_be_between(answer, truth, 500, 2000) { result.is_decimal_right() }
+  claim if counts_as_between(answer, truth, 994, 1006) { result.reading is :good }
+  claim if counts_as_between(answer, truth, 980, 1020) { result.reading is not :misread }
+  claim if may_be_between(answer, truth.value, 500, 2000) { result.is_decimal_right() }
 
   // No answer earns a mark from further away. The decimal mark stretches to a factor of five, for
   // a wild reading of the right order of magnitude.
   claim if result.is_decimal_right() {
-    is_between(answer, truth, 200, 5000)
-      and (result.reading is :misread or may_be_between(answer, truth, 980, 1020))
-      and (result.reading is not :good or may_be_between(answer, truth, 994, 1006))
+    is_between(answer, truth.value, 200, 5000)
+      and (result.reading is :misread or counts_as_between(answer, truth, 980, 1020))
+      and (result.reading is not :good or counts_as_between(answer, truth, 994, 1006))
   }
 
   Grade {
-    reading: judge_digits(answer.digits, truth.digits),
-    places_off: answer.exponent + carry(answer.digits, truth.digits) - truth.exponent,
+    reading: judge_digits(answer.digits, truth),
+    places_off: answer.exponent + carry(answer.digits, truth.value.digits) - truth.value.exponent,
   }
 }
 
 // Moving an answer's point leaves its reading grade alone, and is counted place for place.
-pub proof fn grades_are_separate(answer: Number, moved: Number, truth: Number) {
+pub proof fn grades_are_separate(answer: Number, moved: Number, truth: Truth) {
   require moved.digits == answer.digits
   claim judge(moved, truth).reading == judge(answer, truth).reading
   claim judge(moved, truth).places_off - judge(answer, truth).places_off
     == moved.exponent - answer.exponent
 }
 
-pub fn judge_digits(answer: Digits, truth: Digits) -> Reading {
+pub fn judge_digits(answer: Digits, truth: Truth) -> Reading {
   if is_within(answer, truth, good_tolerance) { return :good }
   if is_within(answer, truth, close_tolerance) { :close } else { :misread }
 }
 
 // The exact answer may be almost one more than `truth` in its sixth digit, and the learner gets the
 // benefit of that doubt.
-fn is_within(answer: Digits, truth: Digits, tolerance: Int) -> Bool {
-  (given, wanted) = side_by_side(answer, truth)
-  sixth_digit = if carry(answer, truth) == 1 { 10 } else { 1 }
+fn is_within(answer: Digits, truth: Truth, tolerance: Int) -> Bool {
+  (given, wanted) = side_by_side(answer, truth.value.digits)
+  sixth_digit = if carry(answer, truth.value.digits) == 1 { 10 } else { 1 }
   (1000 - tolerance) * wanted <= 1000 * given < (1000 + tolerance) * (wanted + sixth_digit)
 }
 
@@ -99,4 +102,13 @@ spec fn may_be_between(answer: Number, truth: Number, low: Int, high: Int) -> Bo
   given = if gap == 1 { answer.digits * 10 } else { answer.digits }
   unit = if gap == -1 { 10 } else { 1 }
   -1 <= gap <= 1 and low * truth.digits * unit <= 1000 * given < high * (truth.digits + 1) * unit
+}
+
+// There's no doubt to get the benefit of where nothing was cut.
+spec fn counts_as_between(answer: Number, truth: Truth, low: Int, high: Int) -> Bool {
+  if truth.is_exact {
+    is_between(answer, truth.value, low, high)
+  } else {
+    may_be_between(answer, truth.value, low, high)
+  }
 }

@@ -106,6 +106,18 @@ pub fn Number.times(self, other: Number) -> Number {
   Number(@digits * other.digits, @exponent + other.exponent - 10)
 }
 
+// Whether this is a × b, with nothing cut off.
+pub fn Number.is_exact_product_of(self, a: Number, b: Number) -> Bool {
+  claim result == @value().equals(a.value().times(b.value()))
+
+  whole = a.digits * b.digits
+  match @exponent - a.exponent - b.exponent {
+    0 => whole == @digits * one
+    1 => whole == @digits * one * 10
+    else => false
+  }
+}
+
 pub fn Number.divided_by(self, other: Number) -> Number {
   claim result.is_quotient_of(self, other)
 

@@ -1,5 +1,6 @@
 // The problems that are set, and how one of a given kind is made.
 import random { Rng }
+import ./grade { Truth }
 import ./number { Digits, Number }
 
 pub type Problem = product(Number, Number) | quotient(Number, Number) | root(Number)
@@ -35,6 +36,14 @@ pub spec fn Problem.has_answer(self, answer: Number) -> Bool {
   }
 }
 
+spec fn Problem.has_exact_answer(self, answer: Number) -> Bool {
+  match self {
+    :product(a, b) => answer.value().equals(a.value().times(b.value()))
+    :quotient(a, b) => a.value().equals(answer.value().times(b.value()))
+    :root(a) => a.value().equals(answer.value().times(answer.value()))
+  }
+}
+
 pub fn Problem.answer(self) -> Number {
   // It's the exact answer, cut off after six significant digits.
   claim @has_answer(result)
@@ -44,6 +53,20 @@ pub fn Problem.answer(self) -> Number {
     :quotient(a, b) => a.divided_by(b)
     :root(a) => a.square_root()
   }
+}
+
+pub fn Problem.truth(self) -> Truth {
+  claim result.value == @answer()
+  claim result.is_exact == @has_exact_answer(result.value)
+
+  value = @answer()
+  is_exact = match self {
+    :product(a, b) => value.is_exact_product_of(a, b)
+    :quotient(a, b) => a.is_exact_product_of(value, b)
+    :root(a) => a.is_exact_product_of(value, value)
+  }
+
+  Truth { value, is_exact }
 }
 
 pub Problem is Shown {

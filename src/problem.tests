@@ -9,6 +9,20 @@ test "each problem is written with its sign, and has its answer" {
   expect "{root}" == "√0.4" and root.answer() == written("0.632455")
 }
 
+test "an answer is exact just if nothing was cut from it" {
+  (problem, is_exact) = each(
+    (Problem.product(written("999"), written("0.998")), true),
+    (Problem.product(written("1.001"), written("1.001")), false),
+    (Problem.quotient(written("1.01"), written("6.4")), false),  // 0.1578125
+    (Problem.quotient(written("1.01"), written("3.2")), true),   // 0.315625
+    (Problem.quotient(written("5"), written("1.5")), false),
+    (Problem.root(written("0.0144")), true),
+    (Problem.root(written("0.144")), false),
+  )
+
+  expect problem.truth() == Truth { value: problem.answer(), is_exact }
+}
+
 test "a problem is of the kind that was asked for" (kind: Kind, seed: u32) {
   var rng = random.new(seed)
   problem = kind.draw(edit rng)

@@ -69,7 +69,7 @@ test "each move shifts one part, and the last gives a perfect answer" (kind: Kin
   }
 
   answer = written(last_action.trim_prefix("Place the point: "))
-  expect grade.judge(answer, problem.answer()) == Grade { reading: :good, places_off: 0 }
+  expect grade.judge(answer, problem.truth()) == Grade { reading: :good, places_off: 0 }
 }
 
 // What's read with the hairline on each step of D, and one step to either side of it.
@@ -81,8 +81,9 @@ fn readings_near_each_step() -> List<List<Number>> {
   })
 }
 
-fn all_good(readings: [Number], truth: Number) -> Bool {
-  readings.all(reading => grade.judge_digits(reading.digits, truth.digits) is :good)
+fn all_good(readings: [Number], value: Number) -> Bool {
+  truth = grade.Truth { value, is_exact: true }  // This gives no benefit of the doubt.
+  readings.all(reading => grade.judge_digits(reading.digits, truth) is :good)
 }
 
 test "for every problem, the proper setting earns the reading mark, even a column out" {
