@@ -1,7 +1,10 @@
 # Notes
 
 ## Open questions about the spec
-None.
+- **Should the digits after the sixth count at a limit?** Only an answer's first six are graded. For
+  56 × 17.3, 974.6129 is graded as 974.612 and earns a full reading mark, though the limit is
+  974.6128. And 962.9872, which is right at the lower limit, is graded as 962.987 and earns half. The
+  rule shows four digits at most, so this is left as built. The alternative is to grade every digit.
 
 ## Rules that must always hold
 1. Every tick sits where its logarithm puts it, to the nearest column. Each label is on its own
@@ -29,8 +32,8 @@ None.
   ignored.
 - The message for a refused answer, even a blank or zero one, goes at the next change to the answer.
   An answer such as `0,0` gets the one about digits and the point.
-- An answer of up to six digits that's right at a limit earns its mark. So may one that's up to
-  0.001% past it.
+- An answer of up to six digits that's right at a limit earns its mark. One that's past it misses
+  the mark, unless the true answer has more than six digits. Then it may be up to 0.001% past.
 - After grading, the magnified view shows the value under the hairline on each scale, and the rule
   can still be moved, except during a replay.
 - After a reading that's less than good, the hairline counts as on the answer if it was within three

@@ -54,12 +54,14 @@ Proved, for every call that returns:
   with the point where you put it, and is graded. Anything else is refused, and the answer, the
   problem, the setting, the scores and the weak spots stay as they were. Which keys go into the
   answer, and which message is shown, is only tested.
-- The true answer is the exact product, quotient or root, cut off after six significant digits.
-  Every grade in a session compares those two six-digit numbers, for the problem that was set.
+- The true answer is the exact product, quotient or root, cut off after six significant digits, and
+  it counts as exact just if nothing was cut. Every grade in a session compares those two six-digit
+  numbers, for the problem that was set.
 - An answer whose first six digits are within 0.6% of the exact one earns both marks, and one within
   a factor of two earns the decimal mark, even across a power of ten. An answer with the decimal mark
-  is never out by more than a factor of five, and earns reading marks only within the limits above,
-  give or take 0.001%.
+  is never out by more than a factor of five, and its first six digits earn reading marks only
+  within the limits above. Those limits are exact if nothing was cut from the true answer, and
+  otherwise up to 0.001% wider on the high side.
 - Moving an answer's point never changes its reading grade, and changes its decimal error place for
   place.
 - The scores start at zero and move only when an answer is graded. Then they rise by exactly the

@@ -58,10 +58,12 @@ pub fn judge_digits(answer: Digits, truth: Truth) -> Reading {
   if is_within(answer, truth, close_tolerance) { :close } else { :misread }
 }
 
-// The exact answer may be almost one more than `truth` in its sixth digit, and the learner gets the
-// benefit of that doubt.
 fn is_within(answer: Digits, truth: Truth, tolerance: Int) -> Bool {
   (given, wanted) = side_by_side(answer, truth.value.digits)
+  if truth.is_exact { return 1000 * (given - wanted).abs() <= tolerance * wanted }
+
+  // The exact answer may be almost one more in its sixth digit, and the learner gets the benefit of
+  // that doubt.
   sixth_digit = if carry(answer, truth.value.digits) == 1 { 10 } else { 1 }
   (1000 - tolerance) * wanted <= 1000 * given < (1000 + tolerance) * (wanted + sixth_digit)
 }
