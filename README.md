@@ -67,6 +67,8 @@ Proved, for every call that returns:
 - The scores start at zero and move only when an answer is graded. Then they rise by exactly the
   marks that it earned. Each problem counts once, stays until it's graded, can't be graded again,
   and has no replay before its grade.
+- Asking about quitting, and taking the question away, change nothing else in the session. That no
+  key does anything more while it's shown is only tested.
 - A number is written out as exactly its value, and rounding goes to the nearest, with halves up.
   Which number goes where on the screen is only tested.
 - Given where two numbers are on the scales, the replay's final setting stays on the rule, and puts
@@ -93,4 +95,6 @@ Only tested:
   16, which depend on the terminal's theme, it's only checked that the colors differ. With none, the
   hairline shows only by its pointers and where it crosses a blank.
 - That a problem is of the kind that was chosen, and that weak spots come up more often.
-- The keys, and that the screen shows the session's own rule, marks and score.
+- The keys, and that the screen shows the session's own rule, marks and score. Generated runs of keys
+  are typed as answers and compared with a plain model, and every ASCII key is tried at the question
+  about quitting.
