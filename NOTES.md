@@ -1,10 +1,7 @@
 # Notes
 
 ## Open questions about the spec
-- **Should the digits after the sixth count at a limit?** Only an answer's first six are graded. For
-  56 × 17.3, 974.6129 is graded as 974.612 and earns a full reading mark, though the limit is
-  974.6128. And 962.9872, which is right at the lower limit, is graded as 962.987 and earns half. The
-  rule shows four digits at most, so this is left as built. The alternative is to grade every digit.
+None.
 
 ## Rules that must always hold
 1. Every tick sits where its logarithm puts it, to the nearest column. Each label is on its own
@@ -22,10 +19,25 @@
    count the ticks again only if I misread them.
 10. A refused answer, or a question about quitting that I decline, costs me nothing and changes
     nothing.
+11. If I set each number of a chain within one magnified column of the nearest, and read D truly, I
+    earn the full reading mark.
+12. A chain's replay never has me read or set a partial result.
+13. Every rule for single problems holds for chains too.
 
 ## Other rules that a user would notice
-- Operands have three significant digits. None is a power of ten, and a pair never has the same
-  digits.
+- Operands have three significant digits. None is a power of ten, and no two in a problem have
+  the same digits.
+- A chain has three or four numbers, with every × before every ÷. Its answer is from 0.001 to
+  1000000, and is the whole chain's exact value, with no partial result cut or rounded.
+- `--chains` starts with a chain, and Enter brings another problem of the same sort. After a grade or
+  during a replay, `c` brings one of the other sort. Both sorts share one score and one numbering.
+- A full reading mark allows 0.8% for a chain of three numbers, and 1.0% for four. "Just over" names
+  the limit that applied.
+- A chain's replay divides and multiplies by turns, beginning with a division, and ends with
+  whichever numbers remain. Divisors keep their written order, as do multipliers. It swaps the index
+  only where a multiplier just after a division is past an end of D.
+- A chain's guide to the point rounds each number to one digit. If that isn't within a factor of
+  three of the true answer, the numbers that were rounded furthest get a second digit until it is.
 - Each problem starts with the rule closed. The slide and cursor stop at the ends of the scales.
 - A problem can't be skipped or replayed until it's answered. A blank or zero answer isn't graded.
 - An answer may be any length, and its first six significant digits are graded. Pasted text is
@@ -37,10 +49,14 @@
 - After grading, the magnified view shows the value under the hairline on each scale, and the rule
   can still be moved, except during a replay.
 - After a reading that's less than good, the hairline counts as on the answer if it was within three
-  magnified columns of it.
-- There are three groups of topics. Anything less than a full reading mark counts against the
+  magnified columns of it, or for a chain, one and a half for each number.
+- Each problem has three topics. Anything less than a full reading mark counts against the
   operation and the part of D (1–2, 2–4 or 4–10). A wrong point counts against the operation and the
-  size of the numbers (plain, large or small).
+  size of the numbers (plain, large or small), which goes by the first number.
+- For a chain, "pure chains", "mixed chains" or "index swaps" takes the operation's place. "Weak
+  spots" names one of those only during a chain, and an operation only during a single problem.
+- At 68 by 22, the whole chain, the true answer, the keys and every line of the replay fit. Only a
+  typed answer of over eight characters may scroll.
 - `q` asks before quitting, in place of the list of keys. `y` or `Y` quits, and Ctrl-C does at any
   time. Any other key only takes the question away. Pasted text doesn't answer it, and a replay's
   move waits while it's shown.
