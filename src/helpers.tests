@@ -1,10 +1,15 @@
 import random
+import ./chain { Chain }
 import ./number { Number }
 import ./problem { Kind, Magnitude, Operation, Problem, Zone }
 
 pub type Exponent = Int where -12 <= it <= 12
 
 pub fn written(text: Str) -> Number { number.parse(text) else panic("{text} isn't a number") }
+
+pub fn chain_of(text: Str) -> Chain {
+  Chain { numbers: text.words().filter_map(number.parse), factor_count: text.count("×") + 1 }
+}
 
 pub fn as_float(value: Number) -> F64 { F64(value.digits) * 10.0.powi(value.exponent - 5) }
 
