@@ -17,6 +17,10 @@ pub table method(problem: Problem) -> [Str; 2] {
     "Move the point two places at a time to get a number from 1 to 100.",
     "Find that on A, and read D below it.",
   ]
+  :chain(_)       => [
+    "Start on D, divide and multiply by turns while both remain, and",
+    "swap the index when a number is off the end. Then read D.",
+  ]
 }
 
 pub fn on_refusal(typed: Str) -> Str {

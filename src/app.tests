@@ -160,6 +160,7 @@ fn kind_of(problem: Problem) -> Kind {
     :product(a, _) => (:product, a)
     :quotient(a, _) => (:quotient, a)
     :root(a) => (:root, a)
+    :chain(_) => panic("no chain is dealt")
   }
 
   zone: Zone = match problem.answer().digits / 100_000 {

@@ -1,9 +1,10 @@
 // The problems that are set, and how one of a given kind is made.
 import random { Rng }
+import ./chain { Chain }
 import ./grade { Truth }
 import ./number { Digits, Number }
 
-pub type Problem = product(Number, Number) | quotient(Number, Number) | root(Number)
+pub type Problem = product(Number, Number) | quotient(Number, Number) | root(Number) | chain(Chain)
 
 pub table Operation | topic: Str {
   product           | "products"
@@ -33,6 +34,7 @@ pub spec fn Problem.has_answer(self, answer: Number) -> Bool {
     :product(a, b) => answer.is_product_of(a, b)
     :quotient(a, b) => answer.is_quotient_of(a, b)
     :root(a) => answer.is_root_of(a)
+    :chain(chain) => chain.has_answer(answer)
   }
 }
 
@@ -41,6 +43,7 @@ spec fn Problem.has_exact_answer(self, answer: Number) -> Bool {
     :product(a, b) => answer.value().equals(a.value().times(b.value()))
     :quotient(a, b) => a.value().equals(answer.value().times(b.value()))
     :root(a) => a.value().equals(answer.value().times(answer.value()))
+    :chain(chain) => chain.has_exact_answer(answer)
   }
 }
 
@@ -52,6 +55,7 @@ pub fn Problem.answer(self) -> Number {
     :product(a, b) => a.times(b)
     :quotient(a, b) => a.divided_by(b)
     :root(a) => a.square_root()
+    :chain(chain) => chain.truth().value
   }
 }
 
@@ -64,6 +68,7 @@ pub fn Problem.truth(self) -> Truth {
     :product(a, b) => value.is_exact_product_of(a, b)
     :quotient(a, b) => a.is_exact_product_of(value, b)
     :root(a) => a.is_exact_product_of(value, value)
+    :chain(chain) => chain.truth().is_exact
   }
 
   Truth { value, is_exact }
@@ -75,6 +80,7 @@ pub Problem is Shown {
       :product(a, b) => "{a} × {b}"
       :quotient(a, b) => "{a} ÷ {b}"
       :root(a) => "√{a}"
+      :chain(chain) => "{chain}"
     }
   }
 }

@@ -30,6 +30,7 @@ test "a problem is of the kind that was asked for" (kind: Kind, seed: u32) {
     :product(a, b) => (:product, [a, b])
     :quotient(a, b) => (:quotient, [a, b])
     :root(a) => (:root, [a])
+    :chain(_) => panic("no chain is drawn")
   }
 
   expect operation == kind.operation

@@ -1,8 +1,9 @@
 // The proper way to work a problem, move by move.
+import ./chain { Chain }
 import ./grade
 import ./number { Number }
 import ./problem { Problem }
-import ./rule { Position, Rule, Scale }
+import ./rule { Offset, Position, Rule, Scale }
 
 // `setting` is the rule once the move has been made.
 pub data Move { setting: Rule, action: Text, reason: Text }
@@ -10,12 +11,13 @@ pub data Move { setting: Rule, action: Text, reason: Text }
 // Starts from a closed rule. The last two moves read the digits and place the point.
 pub fn moves(problem: Problem) -> List<Move> {
   var all_moves = match problem {
-    :product(a, b) => multiply(a, b)
-    :quotient(a, b) => divide(a, b)
+    :product(a, b) => work(a, [b], [])
+    :quotient(a, b) => work(a, [], [b])
     :root(a) => take_root(a)
+    :chain(chain) => work(chain.numbers[0], chain.factors()[1..], chain.divisors())
   }
 
-  setting = all_moves[all_moves.size - 1].setting
+  setting = setting_after(all_moves)
   reading = setting.reading(:d) else panic("the hairline is always over D")
   all_moves.push(Move {
     setting,
@@ -55,14 +57,53 @@ fn quotient_setting(a: Position, b: Position) -> Rule {
   Rule { slide, cursor: if slide >= 0 { slide } else { slide + rule.length } }
 }
 
-fn multiply(a: Number, b: Number) -> List<Move> {
-  first = find_on_d(a)
-  last = product_setting(first.setting.cursor, Scale.c.position_of(b))
-  uses_left_index = last.slide == first.setting.cursor
+// Multiplies by b where a division has left the slide.
+fn carried_setting(slide: Offset, b: Position) -> Rule {
+  // The hairline is over b on C.
+  claim result.cursor == result.slide + b
+
+  // The slide stays unless b is past an end of D, and then one index takes the other's place.
+  claim (result.slide == slide) == (0 <= slide + b <= rule.length)
+  claim result.slide == slide or (result.slide - slide).abs() == rule.length
+  claim never panics
+
+  shift = if slide + b > rule.length {
+    -rule.length
+  } else if slide + b < 0 {
+    rule.length
+  } else {
+    0
+  }
+
+  Rule { slide: slide + shift, cursor: slide + shift + b }
+}
+
+// Divides and multiplies by turns, and then uses whichever numbers remain. The result so far is
+// always held by the hairline or the slide, so it's never read.
+fn work(first: Number, multipliers: [Number], divisors: [Number]) -> List<Move> {
+  var made: List<Move> = [find_on_d(first)]
+  for turn in 0..max(multipliers.size, divisors.size) {
+    before = setting_after(made)
+    if turn >= divisors.size {
+      made.extend(multiply(before, multipliers[turn]))
+    } else if turn >= multipliers.size {
+      made.extend(divide(before, divisors[turn]))
+    } else {
+      made.extend(divide_and_multiply(before, divisors[turn], multipliers[turn]))
+    }
+  }
+
+  made
+}
+
+fn setting_after(made: [Move]) -> Rule { made[made.size - 1].setting }
+
+fn multiply(before: Rule, b: Number) -> [Move; 2] {
+  last = product_setting(before.cursor, Scale.c.position_of(b))
+  uses_left_index = last.slide == before.cursor
   [
-    first,
     Move {
-      setting: Rule { ..first.setting, slide: last.slide },
+      setting: Rule { ..before, slide: last.slide },
       action: "Slide the {if uses_left_index { 1 } else { 10 }} of C under the hairline.",
       reason: if uses_left_index {
         "Every number on C is now over its product on D."
@@ -78,13 +119,11 @@ fn multiply(a: Number, b: Number) -> List<Move> {
   ]
 }
 
-fn divide(a: Number, b: Number) -> List<Move> {
-  first = find_on_d(a)
-  last = quotient_setting(first.setting.cursor, Scale.c.position_of(b))
+fn divide(before: Rule, b: Number) -> [Move; 2] {
+  last = quotient_setting(before.cursor, Scale.c.position_of(b))
   [
-    first,
     Move {
-      setting: Rule { ..first.setting, slide: last.slide },
+      setting: Rule { ..before, slide: last.slide },
       action: "Slide {on_scale(b)} on C under the hairline.",
       reason: "Taking one length from the other divides the numbers.",
     },
@@ -93,6 +132,30 @@ fn divide(a: Number, b: Number) -> List<Move> {
       action: "Move the hairline to the {if last.cursor == last.slide { 1 } else { 10 }} of C.",
       reason: "That's the end of C that is still over D.",
     },
+  ]
+}
+
+fn divide_and_multiply(before: Rule, divisor: Number, multiplier: Number) -> List<Move> {
+  [to_divisor, to_index] = divide(before, divisor)
+  slide = to_divisor.setting.slide
+  last = carried_setting(slide, Scale.c.position_of(multiplier))
+  on_c = on_scale(multiplier)
+  to_multiplier = Move {
+    setting: last,
+    action: "Move the hairline to {on_c} on C.",
+    reason: "An index of C is already over the quotient, so this multiplies.",
+  }
+
+  if last.slide == slide { return [to_divisor, to_multiplier] }
+  [
+    to_divisor,
+    Move { ..to_index, reason: "{on_c} on C is past the end of D, so swap the index." },
+    Move {
+      setting: Rule { ..to_index.setting, slide: last.slide },
+      action: "Slide the {if last.slide < slide { 10 } else { 1 }} of C under the hairline.",
+      reason: "Swapping the index keeps the quotient, and brings {on_c} over D.",
+    },
+    to_multiplier,
   ]
 }
 
@@ -134,6 +197,7 @@ fn estimate(problem: Problem) -> Text {
   match problem {
     :product(a, b) => about(:product(a.rounded(1), b.rounded(1)))
     :quotient(a, b) => about(:quotient(a.rounded(1), b.rounded(1)))
+    :chain(chain) => about(:chain(Chain { ..chain, numbers: chain.numbers.map(a => a.rounded(1)) }))
     :root(a) => {
       power = a.exponent.floor_div(2)
       "It's between {root_of_square(power)} and {root_of_square(power + 1)}."

@@ -1,6 +1,6 @@
 import random
 import ./grade { Grade }
-import ./helpers { as_float, problems_of_every_kind, written }
+import ./helpers { as_float, chain_of, problems_of_every_kind, written }
 import ./problem { Kind }
 
 fn script(problem: Problem) -> List<Text> {
@@ -58,6 +58,82 @@ test "a root explains its half of A" {
   ]
   expect script(:root(written("456")))[0] == "Move the hairline to 4.56, on the left half of A."
   expect script(:root(written("45.6")))[1] == "Every number on A is over its square root on D."
+}
+
+fn actions(chain: Str) -> List<Text> { moves(:chain(chain_of(chain))).map(move => move.action) }
+
+test "a chain divides first, and then multiplies with the hairline alone" {
+  expect actions("2.5 × 4.8 ÷ 1.5") == [
+    "Move the hairline to 2.5 on D.",
+    "Slide 1.5 on C under the hairline.",
+    "Move the hairline to 4.8 on C.",
+    "Read 8-0-0 on D, under the hairline.",
+    "Place the point: 8",
+  ]
+}
+
+test "a multiplier that's off the end takes a swap of the index, in two moves that say why" {
+  expect script(:chain(chain_of("73.5 × 0.62 ÷ 2.14"))) == [
+    "Move the hairline to 7.35 on D.",
+    "Only the digits of 73.5 matter for now.",
+    "Slide 2.14 on C under the hairline.",
+    "Taking one length from the other divides the numbers.",
+    "Move the hairline to the 1 of C.",
+    "6.2 on C is past the end of D, so swap the index.",
+    "Slide the 10 of C under the hairline.",
+    "Swapping the index keeps the quotient, and brings 6.2 over D.",
+    "Move the hairline to 6.2 on C.",
+    "An index of C is already over the quotient, so this multiplies.",
+    "Read 2-1-3 on D, under the hairline.",
+    "The rule gives only the digits.",
+    "Place the point: 21.3",
+    "As a guide, 70 × 0.6 ÷ 2 is about 21.",
+  ]
+}
+
+test "a division can follow a swap" {
+  expect actions("7.2 × 3.5 ÷ 1.4 ÷ 4.5") == [
+    "Move the hairline to 7.2 on D.",
+    "Slide 1.4 on C under the hairline.",
+    "Move the hairline to the 1 of C.",
+    "Slide the 10 of C under the hairline.",
+    "Move the hairline to 3.5 on C.",
+    "Slide 4.5 on C under the hairline.",
+    "Move the hairline to the 10 of C.",
+    "Read 4-0-0 on D, under the hairline.",
+    "Place the point: 4",
+  ]
+}
+
+test "off the left end the swap is from the 10 to the 1, and a further multiplier takes an index" {
+  expect actions("1.2 × 1.5 × 7 ÷ 9") == [
+    "Move the hairline to 1.2 on D.",
+    "Slide 9 on C under the hairline.",
+    "Move the hairline to the 10 of C.",
+    "Slide the 1 of C under the hairline.",
+    "Move the hairline to 1.5 on C.",
+    "Slide the 10 of C under the hairline.",
+    "Move the hairline to 7 on C.",
+    "Read 1-4-0-0 on D, under the hairline.",
+    "Place the point: 1.4",
+  ]
+}
+
+test "a multiplier that's right at an end of D takes no swap" {
+  expect actions(each("4 × 5 ÷ 2", "2 × 4 ÷ 8")).size == 5
+}
+
+test "a pure chain takes its numbers in their written order" {
+  expect actions("845 ÷ 2.36 ÷ 61.7") == [
+    "Move the hairline to 8.45 on D.",
+    "Slide 2.36 on C under the hairline.",
+    "Move the hairline to the 1 of C.",
+    "Slide 6.17 on C under the hairline.",
+    "Move the hairline to the 10 of C.",
+    "Read 5-8-0 on D, under the hairline.",
+    "Place the point: 5.8",
+  ]
+  expect actions("1.49 × 14.8 × 1.47 × 146").last() == "Place the point: 4740"
 }
 
 test "each move shifts one part, and the last gives a perfect answer" (kind: Kind, seed: u32) {
@@ -182,6 +258,7 @@ test "the estimate is true, is about the problem that was set, and is enough to 
         )
         expect low < truth < high
       }
+      :chain(_) => panic("no chain is drawn")
     }
   }
 }
