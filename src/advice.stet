@@ -1,6 +1,6 @@
 // The words that the learner is given before and after answering. Each line fits in 66 columns.
 import ./app { Slip, Verdict }
-import ./grade { Grade }
+import ./grade { Grade, Length }
 import ./number { Number }
 import ./problem { Problem }
 
@@ -31,7 +31,7 @@ pub fn on_refusal(typed: Str) -> Str {
   "Type your answer first, as a number above zero."
 }
 
-pub fn on_reading(verdict: Verdict, truth: Number) -> Text {
+pub fn on_reading(verdict: Verdict, truth: Number, length: Length) -> Text {
   error = grade.percent_error(verdict.answer.digits, truth.digits)
   if error.abs() < 0.05 { return "spot on" }
 
@@ -39,7 +39,7 @@ pub fn on_reading(verdict: Verdict, truth: Number) -> Text {
   side = if error > 0.0 { "high" } else { "low" }
   match verdict.grade.reading {
     :good => "good, {size}% {side}"
-    :close => "close, {past(grade.good_tolerance, size)}% {side}"
+    :close => "close, {past(grade.good_tolerance(length), size)}% {side}"
     :misread => "the digits are {past(grade.close_tolerance, size)}% {side}"
   }
 }

@@ -3,7 +3,7 @@
 import random { Rng }
 import ./coach { Coach }
 import ./exact { is_numeral, value_of }
-import ./grade { Grade }
+import ./grade { Grade, Length }
 import ./number { Number }
 import ./problem { Kind, Problem }
 import ./replay { Replay }
@@ -11,8 +11,13 @@ import ./rule { Part, Rule }
 import ./score { Score }
 
 // How many steps the hairline may be from the answer and still be on it. The reading mark allows
-// five, and two of those may go in rounding, so a true reading of such a setting earns it.
-const setting_tolerance = 3.0
+// five, and two of those may go in rounding, so a true reading of such a setting earns it. A
+// chain has one and a half for each number, and its reading mark allows that rounding too.
+table setting_tolerance(length: Length) -> F64 {
+  :single => 3.0
+  :three  => 4.5
+  :four   => 6.0
+}
 
 // One problem, and the learner's work on it.
 pub data Round {
@@ -47,7 +52,8 @@ pub type App {
   claim if @round.verdict is some(verdict) {
     is_numeral(@round.typed)
       and verdict.answer.is_cut_from(value_of(@round.typed))
-      and verdict.grade == grade.judge(verdict.answer, @round.problem.truth())
+      and verdict.grade
+        == grade.judge(verdict.answer, @round.problem.truth(), @round.problem.length())
   }
 
   // The score and the weak spots move only when an answer is graded, and then by its marks.
@@ -115,7 +121,7 @@ pub fn App.submit(edit self) {
     return
   }
 
-  marks = grade.judge(answer, @round.problem.truth())
+  marks = grade.judge(answer, @round.problem.truth(), @round.problem.length())
   slip: Slip? = if marks.reading is :good { none } else { @round.slip_behind(answer) }
   @round.verdict = Verdict { answer, grade: marks, slip }
   @score.add(marks)
@@ -169,10 +175,11 @@ fn deal(chooser: Coach, edit rng: Rng) -> Round {
 }
 
 fn Round.slip_behind(self, answer: Number) -> Slip {
-  if @setting.steps_from(@problem.answer()) <= setting_tolerance { return :reading }
+  length = @problem.length()
+  if @setting.steps_from(@problem.answer()) <= setting_tolerance(length) { return :reading }
   if @problem is :root(radicand) {
     other_root = Problem.root(radicand.times(Number(10, 0))).truth()
-    if grade.judge_digits(answer.digits, other_root) is not :misread { return :wrong_half }
+    if grade.judge_digits(answer.digits, other_root, length) is not :misread { return :wrong_half }
   }
 
   :setting

@@ -1,6 +1,7 @@
-import ./helpers { as_float, problems_of_every_kind, written }
+import ./helpers { as_float, chain_of, problems_of_every_kind, written }
 import ./problem { Magnitude, Operation, Zone }
 import ./solution
+import ./advice
 
 fn App.working_on(problem: Problem) -> App {
   var app = App.new(1)
@@ -47,6 +48,39 @@ test "so it does for a quotient or a root that comes out exactly" {
   var app = App.working_on(problem)
   app.answer(answer)
   expect "{app.score}" == "Reading {reading}/1   Decimal 1/1"
+}
+
+test "a chain's full reading mark allows 0.8% for three numbers, and 1.0% for four" {
+  (chain, answer, reading, said) = each(
+    ("2.5 × 4.8 ÷ 1.5", "8.064", "1", "good, 0.8% high"),
+    ("2.5 × 4.8 ÷ 1.5", "7.936", "1", "good, 0.8% low"),
+    ("2.5 × 4.8 ÷ 1.5", "8.06401", "½", "close, just over 0.8% high"),
+    ("2.5 × 4.8 ÷ 1.5", "7.93599", "½", "close, just over 0.8% low"),
+    ("2.5 × 4.8 ÷ 1.5", "8.16", "½", "close, 2.0% high"),
+    ("2.5 × 4.8 ÷ 1.5", "8.16001", "0", "the digits are just over 2.0% high"),
+    ("7.2 × 3.5 ÷ 1.4 ÷ 4.5", "4.04", "1", "good, 1.0% high"),
+    ("7.2 × 3.5 ÷ 1.4 ÷ 4.5", "3.96", "1", "good, 1.0% low"),
+    ("7.2 × 3.5 ÷ 1.4 ÷ 4.5", "4.04001", "½", "close, just over 1.0% high"),
+  )
+
+  problem = Problem.chain(chain_of(chain))
+  var app = App.working_on(problem)
+  app.answer(answer)
+  verdict = app.round.verdict else panic("it wasn't graded")
+  expect "{app.score}" == "Reading {reading}/1   Decimal 1/1"
+  expect advice.on_reading(verdict, problem.answer(), problem.length()) == said
+}
+
+test "a chain's point is judged across a power of ten, and a comma is refused at no cost" {
+  (answer, score) = each(
+    ("9.99", "Reading 1/1   Decimal 1/1"),
+    ("99.9", "Reading 1/1   Decimal 0/1"),
+    ("9,99", "Reading 0/0   Decimal 0/0"),
+  )
+
+  var app = App.working_on(:chain(chain_of("3.16 × 7.52 ÷ 2.37")))
+  app.answer(answer)
+  expect "{app.score}" == score and app.round.was_refused == (answer == "9,99")
 }
 
 test "an answer is kept as it's typed, and can be corrected" {
@@ -104,6 +138,16 @@ test "a true reading of a hairline that's six columns out is put down to the set
 
 test "reading A in place of D, on the proper half, is put down to the reading" {
   expect slip_on(:root(written("9.87")), 994, "9.87") == :reading
+}
+
+test "a chain's hairline is on the answer within a column and a half for each number" {
+  // The answers are 0.18 and 0.12 of a column to the right of steps 1806 and 1204.
+  (chain, leftmost, rightmost) =
+    each(("2.5 × 4.8 ÷ 1.5", 1802, 1810), ("7.2 × 3.5 ÷ 1.4 ÷ 4.5", 1199, 1210))
+
+  problem = Problem.chain(chain_of(chain))
+  expect slip_on(problem, each(leftmost, rightmost), "8.5") == :reading
+  expect slip_on(problem, each(leftmost - 1, rightmost + 1), "8.5") == :setting
 }
 
 test "a learner who set the rule properly is never blamed for the setting" {

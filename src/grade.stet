@@ -1,10 +1,18 @@
 // Judges an answer twice: once for its digits, and once for its decimal point.
 import ./number { Digits, Number }
 
+// How many numbers a problem has to set. A single problem has one or two.
+pub type Length = single | three | four
+
 // The tolerances, in thousandths. A column of the magnified view is 1.15 thousandths, so full marks
 // allow five columns: one for each of two settings and a reading, and two for rounding that
-// reading to three digits.
-pub const good_tolerance = 6
+// reading to three digits. A chain's allow one and a half for each number, and then that rounding.
+pub table good_tolerance(length: Length) -> Int {
+  :single => 6
+  :three  => 8
+  :four   => 10
+}
+
 pub const close_tolerance = 20
 
 pub table Reading | half_marks: Int {
@@ -24,10 +32,10 @@ pub fn Grade.is_decimal_right(self) -> Bool { @places_off == 0 }
 // The true answer's first six digits, and whether they're the whole of it.
 pub data Truth { value: Number, is_exact: Bool }
 
-pub fn judge(answer: Number, truth: Truth) -> Grade {
+pub fn judge(answer: Number, truth: Truth, length: Length) -> Grade {
   // An answer that's near the exact one earns its marks, even across a power of ten, and whatever
   // was cut off after the sixth digit of `truth`.
-  claim if counts_as_between(answer, truth, 994, 1006) { result.reading is :good }
+  claim if counts_as_good(answer, truth, length) { result.reading is :good }
   claim if counts_as_between(answer, truth, 980, 1020) { result.reading is not :misread }
   claim if may_be_between(answer, truth.value, 500, 2000) { result.is_decimal_right() }
 
@@ -36,25 +44,25 @@ pub fn judge(answer: Number, truth: Truth) -> Grade {
   claim if result.is_decimal_right() {
     is_between(answer, truth.value, 200, 5000)
       and (result.reading is :misread or counts_as_between(answer, truth, 980, 1020))
-      and (result.reading is not :good or counts_as_between(answer, truth, 994, 1006))
+      and (result.reading is not :good or counts_as_good(answer, truth, length))
   }
 
   Grade {
-    reading: judge_digits(answer.digits, truth),
+    reading: judge_digits(answer.digits, truth, length),
     places_off: answer.exponent + carry(answer.digits, truth.value.digits) - truth.value.exponent,
   }
 }
 
 // Moving an answer's point leaves its reading grade alone, and is counted place for place.
-pub proof fn grades_are_separate(answer: Number, moved: Number, truth: Truth) {
+pub proof fn grades_are_separate(answer: Number, moved: Number, truth: Truth, length: Length) {
   require moved.digits == answer.digits
-  claim judge(moved, truth).reading == judge(answer, truth).reading
-  claim judge(moved, truth).places_off - judge(answer, truth).places_off
+  claim judge(moved, truth, length).reading == judge(answer, truth, length).reading
+  claim judge(moved, truth, length).places_off - judge(answer, truth, length).places_off
     == moved.exponent - answer.exponent
 }
 
-pub fn judge_digits(answer: Digits, truth: Truth) -> Reading {
-  if is_within(answer, truth, good_tolerance) { return :good }
+pub fn judge_digits(answer: Digits, truth: Truth, length: Length) -> Reading {
+  if is_within(answer, truth, good_tolerance(length)) { return :good }
   if is_within(answer, truth, close_tolerance) { :close } else { :misread }
 }
 
@@ -112,5 +120,13 @@ spec fn counts_as_between(answer: Number, truth: Truth, low: Int, high: Int) -> 
     is_between(answer, truth.value, low, high)
   } else {
     may_be_between(answer, truth.value, low, high)
+  }
+}
+
+spec fn counts_as_good(answer: Number, truth: Truth, length: Length) -> Bool {
+  match length {
+    :single => counts_as_between(answer, truth, 994, 1006)
+    :three => counts_as_between(answer, truth, 992, 1008)
+    :four => counts_as_between(answer, truth, 990, 1010)
   }
 }

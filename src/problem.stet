@@ -1,7 +1,7 @@
 // The problems that are set, and how one of a given kind is made.
 import random { Rng }
 import ./chain { Chain }
-import ./grade { Truth }
+import ./grade { Length, Truth }
 import ./number { Digits, Number }
 
 pub type Problem = product(Number, Number) | quotient(Number, Number) | root(Number) | chain(Chain)
@@ -72,6 +72,14 @@ pub fn Problem.truth(self) -> Truth {
   }
 
   Truth { value, is_exact }
+}
+
+pub fn Problem.length(self) -> Length {
+  claim (result is :three) == (self is :chain(chain) and chain.numbers.size == 3)
+  claim (result is :four) == (self is :chain(chain) and chain.numbers.size == 4)
+
+  :chain(chain) = self else return :single
+  if chain.numbers.size == 3 { :three } else { :four }
 }
 
 pub Problem is Shown {

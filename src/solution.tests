@@ -1,5 +1,5 @@
 import random
-import ./grade { Grade }
+import ./grade { Grade, Length }
 import ./helpers { as_float, chain_of, problems_of_every_kind, written }
 import ./problem { Kind }
 
@@ -145,7 +145,8 @@ test "each move shifts one part, and the last gives a perfect answer" (kind: Kin
   }
 
   answer = written(last_action.trim_prefix("Place the point: "))
-  expect grade.judge(answer, problem.truth()) == Grade { reading: :good, places_off: 0 }
+  expect grade.judge(answer, problem.truth(), problem.length())
+    == Grade { reading: :good, places_off: 0 }
 }
 
 // What's read with the hairline on each step of D, and one step to either side of it.
@@ -159,7 +160,7 @@ fn readings_near_each_step() -> List<List<Number>> {
 
 fn all_good(readings: [Number], value: Number) -> Bool {
   truth = grade.Truth { value, is_exact: true }  // This gives no benefit of the doubt.
-  readings.all(reading => grade.judge_digits(reading.digits, truth) is :good)
+  readings.all(reading => grade.judge_digits(reading.digits, truth, :single) is :good)
 }
 
 test "for every problem, the proper setting earns the reading mark, even a column out" {
@@ -177,6 +178,23 @@ test "for every problem, the proper setting earns the reading mark, even a colum
       expect all_good(
         readings[quotient_setting(positions[i], positions[j]).cursor],
         a.divided_by(b),
+      )
+    }
+  }
+}
+
+// A number that's set within a column of the nearest is at most one and a half from its place, and
+// an index is set exactly. So the hairline ends within that much of the answer for each number.
+test "for every chain, a true reading earns the full mark if each number is within a column" {
+  (length, columns_out) = each((Length.three, 4.5), (Length.four, 6.0))
+  for step in 0..=rule.length {
+    reading = Rule { cursor: step }.reading(:d) else panic("D is missing")
+    unrounded = written(10.0.pow(F64(step) / 2000.0).to_fixed(5))
+    for furthest in [F64(step) - columns_out, F64(step) + columns_out] {
+      value = written(10.0.pow(furthest / 2000.0).to_fixed(9))
+      truth = grade.Truth { value, is_exact: true }
+      expect [reading, unrounded].all(
+        seen => grade.judge_digits(seen.digits, truth, length) is :good
       )
     }
   }

@@ -174,7 +174,11 @@ fn feedback(app: App, verdict: Verdict) {
     Run { text: "✗ Decimal", style: bad }
   }
 
-  line([reading, Run { text: "  {advice.on_reading(verdict, app.round.problem.answer())}" }])
+  problem = app.round.problem
+  line([
+    reading,
+    Run { text: "  {advice.on_reading(verdict, problem.answer(), problem.length())}" },
+  ])
   line([decimal, Run { text: "  {advice.on_decimal(verdict.grade)}" }])
   if verdict.slip is some(slip) { ui.label(advice.on_slip(slip)) }
 }
