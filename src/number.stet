@@ -140,6 +140,10 @@ pub fn Number.square_root(self) -> Number {
   Number(whole, @exponent.floor_div(2) - 5)
 }
 
+pub fn Number.is_below(self, other: Number) -> Bool {
+  (@exponent, @digits) < (other.exponent, other.digits)
+}
+
 pub fn Number.has_odd_exponent(self) -> Bool { @exponent.floor_mod(2) == 1 }
 
 // Rounds half up to this many significant digits.

@@ -197,12 +197,36 @@ fn estimate(problem: Problem) -> Text {
   match problem {
     :product(a, b) => about(:product(a.rounded(1), b.rounded(1)))
     :quotient(a, b) => about(:quotient(a.rounded(1), b.rounded(1)))
-    :chain(chain) => about(:chain(Chain { ..chain, numbers: chain.numbers.map(a => a.rounded(1)) }))
+    :chain(chain) => about(:chain(rough_chain(chain)))
     :root(a) => {
       power = a.exponent.floor_div(2)
       "It's between {root_of_square(power)} and {root_of_square(power + 1)}."
     }
   }
+}
+
+// Rounding several numbers to one digit can put the guide out by five times. So those that were
+// rounded furthest get a second digit, until it's good enough.
+fn rough_chain(chain: Chain) -> Chain {
+  truth = chain.truth().value
+  var rough = Chain { ..chain, numbers: chain.numbers.map(a => a.rounded(1)) }
+  furthest_first = List
+    .filled_by(chain.numbers.size, at => at)
+    .sorted_by(at => -grade.percent_error(rough.numbers[at].digits, chain.numbers[at].digits).abs())
+
+  for at in furthest_first {
+    guide = rough.truth().value
+    if is_near(guide, truth) and is_near(guide.rounded(2), truth) { break }
+    rough.numbers[at] = chain.numbers[at].rounded(2)
+  }
+
+  rough
+}
+
+// Within a factor of three, only one place for the point is nearest.
+fn is_near(a: Number, b: Number) -> Bool {
+  three = Number(3, 0)
+  a.is_below(b.times(three)) and b.is_below(a.times(three))
 }
 
 fn about(rough: Problem) -> Text { "As a guide, {rough} is about {rough.answer().rounded(2)}." }

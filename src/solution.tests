@@ -280,3 +280,43 @@ test "the estimate is true, is about the problem that was set, and is enough to 
     }
   }
 }
+
+test "a chain's guide takes a second digit only where it's needed" {
+  (chain, guide) = each(
+    ("1.39 × 13.8 × 1.37", "1 × 10 × 1 is about 10"),
+    ("1.47 × 14.9 × 1.48", "1 × 15 × 1 is about 15"),
+    ("1.49 × 14.8 × 1.47 × 146", "1.5 × 15 × 1 × 100 is about 2300"),
+    ("1.51 ÷ 1.49 ÷ 14.8 ÷ 0.147", "2 ÷ 1.5 ÷ 10 ÷ 0.1 is about 1.3"),
+  )
+
+  expect estimate(:chain(chain_of(chain))) == "As a guide, {guide}."
+}
+
+fn expect_good_guide(chain: Chain) {
+  guide = estimate(:chain(chain))
+  [.., shown] = numbers_in(guide) else panic("{guide} isn't an estimate")
+  (sum, _) = guide.trim_prefix("As a guide, ").cut_text(" is about ")
+  rough = chain_of(sum)
+  expect rough.factor_count == chain.factor_count and rough.numbers.size == chain.numbers.size
+
+  var exact = 1.0
+  for at, part in rough.numbers {
+    expect part == chain.numbers[at].rounded(1) or part == chain.numbers[at].rounded(2)
+    exact = if at < rough.factor_count { exact * as_float(part) } else { exact / as_float(part) }
+  }
+
+  truth = as_float(chain.truth().value)
+  expect (shown / exact - 1.0).abs() < 0.05
+  expect [shown, exact].all(value => truth / 3.0 <= value <= truth * 3.0)
+}
+
+test "a chain's guide is within a factor of three, however badly its numbers round" {
+  set_time_limit(120s)
+  awkward = ["1.01", "1.36", "1.44", "1.45", "1.49", "1.5", "2.49", "2.5", "9.5"].map(written)
+  size = each(3, 4)
+  factor_count = each(1..=size)
+  for choice in 0..awkward.size.pow(size) {
+    numbers = List.filled_by(size, at => awkward[choice / awkward.size.pow(at) % awkward.size])
+    expect_good_guide(Chain { numbers, factor_count })
+  }
+}
