@@ -170,7 +170,7 @@ pub fn Round.shown_setting(self) -> Rule {
 }
 
 fn deal(chooser: Coach, edit rng: Rng) -> Round {
-  kind = chooser.choose(edit rng)
+  kind = chooser.choose(:single, edit rng)
   Round { kind, problem: kind.draw(edit rng) }
 }
 

@@ -175,11 +175,18 @@ test "whatever is typed, the blame fits where the hairline was" {
         expect slip_on(problem, cursor, under_hairline.to_fixed(places)) != :reading
       }
 
-      // A careful setting is within two columns, and the closest ticks are four apart.
-      for factor in ["1.01", "0.9", "3.162"] {
+      // A careful setting is within two columns, and the closest ticks are four apart. A chain's
+      // limit is given exactly.
+      (on, off) = match problem.length() {
+        :single => (2.0, 4.0)
+        :three => (4.49, 4.51)
+        :four => (5.99, 6.01)
+      }
+
+      for factor in [if problem is :chain(_) { "1.012" } else { "1.01" }, "0.9", "3.162"] {
         slip = slip_on(problem, cursor, "{truth.times(written(factor))}")
-        if columns_out <= 2.0 { expect slip == :reading }
-        if columns_out >= 4.0 { expect slip is some(:setting | :wrong_half) }
+        if columns_out <= on { expect slip == :reading }
+        if columns_out >= off { expect slip is some(:setting | :wrong_half) }
       }
     }
   }

@@ -1,7 +1,7 @@
 // Tracks the learner's weak spots, and leans the next problem toward them.
 import random { Rng }
 import ./grade { Grade }
-import ./problem { Kind, Magnitude, Operation, Zone }
+import ./problem { Kind, Magnitude, Operation, Sort, Zone }
 
 // Every topic has this weight besides its weakness, so the weakest is at most five times as likely
 // as another.
@@ -18,7 +18,8 @@ type Topics { weakness: [Weakness; 3] = [0; 3] }
 type Slot = Int where 0 <= it < 3
 
 pub type Coach {
-  operations: Topics = Topics {},
+  // Each sort of problem has its own operations, and they share the other two groups.
+  operations: [Topics; 2] = [Topics {}; 2],
   zones: Topics = Topics {},
   magnitudes: Topics = Topics {},
 }
@@ -29,9 +30,15 @@ pub fn Coach.new() -> Coach { Coach {} }
 // against the operation.
 pub spec fn Coach.follows(self, before: Coach, kind: Kind, marks: Grade) -> Bool {
   (was_read, was_placed) = (marks.reading is :good, marks.places_off == 0)
+  sort = Int(kind.operation.sort)
   @zones.follows(before.zones, Int(kind.zone), was_read)
     and @magnitudes.follows(before.magnitudes, Int(kind.magnitude), was_placed)
-    and @operations.follows(before.operations, Int(kind.operation), was_read and was_placed)
+    and @operations[sort].follows(
+      before.operations[sort],
+      slot_of(kind.operation),
+      was_read and was_placed,
+    )
+    and @operations[1 - sort] == before.operations[1 - sort]
 }
 
 // Whether this topic's weakness went the right way unless it's at its limit, and no other's moved.
@@ -48,25 +55,36 @@ pub fn Coach.record(edit self, kind: Kind, marks: Grade) {
   is_misplaced = not marks.is_decimal_right()
   @zones.record(Int(kind.zone), is_misread)
   @magnitudes.record(Int(kind.magnitude), is_misplaced)
-  @operations.record(Int(kind.operation), is_misread or is_misplaced)
+  @operations[Int(kind.operation.sort)].record(slot_of(kind.operation), is_misread or is_misplaced)
 }
 
-pub fn Coach.choose(self, edit rng: Rng) -> Kind {
+pub fn Coach.choose(self, sort: Sort, edit rng: Rng) -> Kind {
+  claim result.operation.sort == sort
+
   Kind {
-    operation: Operation.all[@operations.choose(edit rng)],
+    operation: operation_at(sort, @operations[Int(sort)].choose(edit rng)),
     zone: Zone.all[@zones.choose(edit rng)],
     magnitude: Magnitude.all[@magnitudes.choose(edit rng)],
   }
 }
 
-// Names the weakest operation, zone and magnitude, leaving out any that's going well.
-pub fn Coach.weak_spots(self) -> List<Text> {
+// Names the weakest zone, magnitude and operation of this sort, leaving out any that's going well.
+pub fn Coach.weak_spots(self, sort: Sort) -> List<Text> {
   var names = List<Text>()
-  if @operations.weakest() is some(slot) { names.push(Operation.all[slot].topic) }
+  if @operations[Int(sort)].weakest() is some(slot) { names.push(operation_at(sort, slot).topic) }
   if @zones.weakest() is some(slot) { names.push(Zone.all[slot].topic) }
   if @magnitudes.weakest() is some(slot) { names.push(Magnitude.all[slot].topic) }
   names
 }
+
+// The operations are listed by sort, three of each.
+fn slot_of(operation: Operation) -> Slot {
+  claim operation_at(operation.sort, result) == operation
+
+  Int(operation) % 3
+}
+
+fn operation_at(sort: Sort, slot: Slot) -> Operation { Operation.all[3 * Int(sort) + slot] }
 
 fn Topics.record(edit self, slot: Slot, is_miss: Bool) {
   // A miss adds to a topic's weight and a success takes from it, until it's at its limit.

@@ -2,6 +2,7 @@ import random
 import ./chain { Chain }
 import ./number { Number }
 import ./problem { Kind, Magnitude, Operation, Problem, Zone }
+import ./solution
 
 pub type Exponent = Int where -12 <= it <= 12
 
@@ -9,6 +10,13 @@ pub fn written(text: Str) -> Number { number.parse(text) else panic("{text} isn'
 
 pub fn chain_of(text: Str) -> Chain {
   Chain { numbers: text.words().filter_map(number.parse), factor_count: text.count("×") + 1 }
+}
+
+// A chain's topic, going by how it's written and by what its replay says.
+pub fn topic_of(chain: Chain) -> Operation {
+  if not ("{chain}".contains("×") and "{chain}".contains("÷")) { return :pure_chain }
+  is_swap = solution.moves(:chain(chain)).any(move => move.reason.contains("swap the index"))
+  if is_swap { :index_swap } else { :mixed_chain }
 }
 
 pub fn as_float(value: Number) -> F64 { F64(value.digits) * 10.0.powi(value.exponent - 5) }
@@ -27,6 +35,14 @@ pub fn problems_of_every_kind() -> List<Problem> {
     :quotient(written("1.01"), written("9.99")),
     :root(written("99.9")),
     :root(written("1.01")),
+    :chain(chain_of("4 × 5 ÷ 2")),
+    :chain(chain_of("2 × 4 ÷ 8")),
+    :chain(chain_of("3.16 × 7.52 ÷ 2.37")),
+    :chain(chain_of("9.96 × 9.99 ÷ 9.97")),
+    :chain(chain_of("2 × 5 × 9.99")),
+    :chain(chain_of("4 × 5 × 1.01 ÷ 2")),
+    :chain(chain_of("4 × 5 ÷ 2 ÷ 9.99")),
+    :chain(chain_of("9.96 ÷ 9.97 ÷ 9.98 ÷ 9.99")),
   ]
 
   for operation in Operation.all {

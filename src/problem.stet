@@ -3,13 +3,21 @@ import random { Rng }
 import ./chain { Chain }
 import ./grade { Length, Truth }
 import ./number { Digits, Number }
+import ./solution
 
 pub type Problem = product(Number, Number) | quotient(Number, Number) | root(Number) | chain(Chain)
 
-pub table Operation | topic: Str {
-  product           | "products"
-  quotient          | "quotients"
-  root              | "square roots"
+pub type Sort = single | chain
+
+// What a problem gives practice in. A mixed chain has both × and ÷, and is an index swap if its
+// replay swaps one.
+pub table Operation | sort: Sort | topic: Str {
+  product           | :single    | "products"
+  quotient          | :single    | "quotients"
+  root              | :single    | "square roots"
+  pure_chain        | :chain     | "pure chains"
+  mixed_chain       | :chain     | "mixed chains"
+  index_swap        | :chain     | "index swaps"
 }
 
 // The part of D where the answer is read. Each is divided differently.
@@ -20,7 +28,7 @@ pub table Zone | topic: Str {
 }
 
 // How far the numbers are from 1, which is what makes the point hard to place. The columns are the
-// least and greatest exponents of the two operands.
+// least and greatest exponents of the first operand, and of each other.
 pub table Magnitude | topic: Str                   | first: (Int, Int) | second: (Int, Int) {
   plain             | "the point in plain numbers" | (0, 1)            | (0, 1)
   large             | "the point in large numbers" | (2, 4)            | (0, 1)
@@ -93,19 +101,49 @@ pub Problem is Shown {
   }
 }
 
-// Draws problems until one's answer is in the right zone, as about one in three is.
 pub fn Kind.draw(self, edit rng: Rng) -> Problem {
+  claim (result is :chain(_)) == (@operation.sort is :chain)
+
+  match @operation {
+    :product => @draw_single(edit rng, (a, b) => :product(a, b))
+    :quotient => @draw_single(edit rng, (a, b) => :quotient(a, b))
+    :root => @draw_single(edit rng, (a, _) => :root(a))
+    :pure_chain | :mixed_chain | :index_swap => :chain(@draw_chain(edit rng))
+  }
+}
+
+// Draws problems until one's answer is in the right zone, as about one in three is.
+fn Kind.draw_single(self, edit rng: Rng, make: fn(Number, Number) -> Problem) -> Problem {
   loop {
     first = draw_operand(edit rng, @magnitude.first)
     second = draw_operand(edit rng, @magnitude.second)
-    problem: Problem = match @operation {
-      :product => :product(first, second)
-      :quotient => :quotient(first, second)
-      :root => :root(first)
-    }
-
+    problem = make(first, second)
     if first.digits != second.digits and zone_of(problem.answer().digits) == @zone {
       return problem
+    }
+  }
+}
+
+// The signs are chosen once, so that a pattern whose answers are often too large or too small comes
+// up no less.
+fn Kind.draw_chain(self, edit rng: Rng) -> Chain {
+  size = rng.between(3, 4)
+  factor_count = if @operation is :pure_chain {
+    if rng.below(2) == 0 { 1 } else { size }
+  } else {
+    rng.between(2, size - 1)
+  }
+
+  loop {
+    var numbers: List<Number> = [draw_operand(edit rng, @magnitude.first)]
+    for _ in 1..size { numbers.push(draw_operand(edit rng, @magnitude.second)) }
+    chain = Chain { numbers, factor_count }
+    answer = chain.truth().value
+    if Set.of(numbers.map(operand => operand.digits)).size == size
+        and -3 <= answer.exponent < 6
+        and zone_of(answer.digits) == @zone
+        and solution.swaps_index(chain) == (@operation is :index_swap) {
+      return chain
     }
   }
 }

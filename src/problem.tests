@@ -1,4 +1,4 @@
-import ./helpers { written }
+import ./helpers { as_float, chain_of, topic_of, written }
 
 test "each problem is written with its sign, and has its answer" {
   product = Problem.product(written("23.4"), written("0.0317"))
@@ -30,7 +30,7 @@ test "a problem is of the kind that was asked for" (kind: Kind, seed: u32) {
     :product(a, b) => (:product, [a, b])
     :quotient(a, b) => (:quotient, [a, b])
     :root(a) => (:root, [a])
-    :chain(_) => panic("no chain is drawn")
+    :chain(chain) => (topic_of(chain), chain.numbers)
   }
 
   expect operation == kind.operation
@@ -62,4 +62,36 @@ test "a long run of operands covers the scale, with no power of ten and no pair 
   }
 
   expect seen.keys().sorted() == List.filled_by(899, at => 101_000 + 1000 * at)
+}
+
+test "a chain's topic goes by its signs, and by whether its replay swaps an index" {
+  (text, topic) = each(
+    ("2.5 × 4.8 ÷ 1.5", Operation.mixed_chain),
+    ("4 × 5 ÷ 2", Operation.mixed_chain),
+    ("2.5 × 4.8 × 9 ÷ 1.5", Operation.mixed_chain),
+    ("73.5 × 0.62 ÷ 2.14", Operation.index_swap),
+    ("7.2 × 3.5 ÷ 1.4 ÷ 4.5", Operation.index_swap),
+    ("845 ÷ 2.36 ÷ 61.7", Operation.pure_chain),
+    ("7 × 8 × 9", Operation.pure_chain),
+  )
+
+  expect topic_of(chain_of(text)) == topic
+  expect solution.swaps_index(chain_of(text)) == (topic is :index_swap)
+}
+
+test "every kind of chain comes in each pattern of signs, in range and with no two numbers alike" {
+  set_time_limit(120s)
+  operation = each(Operation.pure_chain, Operation.mixed_chain, Operation.index_swap)
+  kind = Kind { operation, zone: each(Zone.all), magnitude: each(Magnitude.all) }
+  var rng = random.new(1), patterns = Set<Text>()
+  for _ in 0..300 {
+    :chain(chain) = kind.draw(edit rng) else panic("it isn't a chain")
+    expect topic_of(chain) == operation
+    expect 0.001 <= as_float(chain.truth().value) < 1e6
+    expect chain.numbers.all(a => chain.numbers.count(b => b.digits == a.digits) == 1)
+    patterns.add("{chain}".words().filter(word => word == "×" or word == "÷").join(""))
+  }
+
+  expect patterns.keys().sorted().join(" ")
+    == if operation is :pure_chain { "×× ××× ÷÷ ÷÷÷" } else { "××÷ ×÷ ×÷÷" }
 }

@@ -31,6 +31,15 @@ pub fn moves(problem: Problem) -> List<Move> {
   all_moves
 }
 
+// Whether the chain's replay swaps an index. Only its first multiplier can follow a division, since
+// it has at most four numbers.
+pub fn swaps_index(chain: Chain) -> Bool {
+  [first, multiplier, ..] = chain.factors() else return false
+  divisor = chain.divisors().first() else return false
+  slide = quotient_setting(Scale.d.position_of(first), Scale.c.position_of(divisor)).slide
+  carried_setting(slide, Scale.c.position_of(multiplier)).slide != slide
+}
+
 fn product_setting(a: Position, b: Position) -> Rule {
   // An index of C is over a, and the hairline is over b on C.
   claim result.slide == a or result.slide + rule.length == a

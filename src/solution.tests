@@ -246,8 +246,41 @@ test "doing what each move says sets the rule just as the replay does, and gives
 
     // The hairline is over the answer's digits, whichever end of D it's near.
     decades_out = as_float(problem.answer()).log10() - F64(obeyed.cursor) / 2000.0
-    expect (decades_out - decades_out.round()).abs() * 2000.0 < 1.01
-    expect (answer / as_float(problem.answer()) - 1.0).abs() < 0.004
+    (columns, error) = match problem.length() {
+      :single => (1.01, 0.004)
+      :three => (1.51, 0.0045)
+      :four => (2.01, 0.005)
+    }
+
+    expect (decades_out - decades_out.round()).abs() * 2000.0 < columns
+    expect (answer / as_float(problem.answer()) - 1.0).abs() < error
+  }
+}
+
+test "a chain's replay sets each of its own numbers once, by turns, and reads only at the end" {
+  for problem in problems_of_every_kind() {
+    :chain(chain) = problem else continue
+    [.., reading, _] = moves(problem) else panic("the replay is too short")
+    said = moves(problem).map(move => move.action)
+    expect said.filter(action => action.starts_with("Read ")) == [reading.action]
+
+    // Each number is replaced by its place in the chain, after the part that's moved to it.
+    var order = ""
+    for action in said[..said.size - 2].filter(action => not action.contains(" of C")) {
+      [value] = numbers_in(action) else panic("{action} doesn't name one number")
+      place = chain.numbers.find_where(part => part.digits == written("{value}").digits)
+      order.add("{action[..1]}{place else panic("{value} isn't in {chain}")} ")
+    }
+
+    expect order.trim() == match (chain.factors().size, chain.divisors().size) {
+      (3, 0) => "M0 M1 M2"
+      (4, 0) => "M0 M1 M2 M3"
+      (1, 2) => "M0 S1 S2"
+      (1, 3) => "M0 S1 S2 S3"
+      (2, 1) => "M0 S2 M1"
+      (3, 1) => "M0 S3 M1 M2"
+      else => "M0 S2 M1 S3"
+    }
   }
 }
 
@@ -276,7 +309,7 @@ test "the estimate is true, is about the problem that was set, and is enough to 
         )
         expect low < truth < high
       }
-      :chain(_) => panic("no chain is drawn")
+      :chain(chain) => expect_good_guide(chain)
     }
   }
 }

@@ -153,7 +153,7 @@ fn message(app: App) {
 
 fn guidance(app: App) {
   for sentence in advice.method(app.round.problem) { ui.label(sentence, style: muted) }
-  weak_spots = app.coach.weak_spots()
+  weak_spots = app.coach.weak_spots(:single)
   if app.round.was_refused {
     ui.label(advice.on_refusal(app.round.typed), style: fair)
   } else if not weak_spots.is_empty() {

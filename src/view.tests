@@ -341,7 +341,7 @@ test "I'm graded on the number that I typed, or told why not at no cost" (stroke
     expect desk.app.round.problem == before.round.problem and desk.app.round.verdict is none
     expect desk.app.round.setting == before.round.setting
     expect desk.app.score == before.score
-      and desk.app.coach.weak_spots() == before.coach.weak_spots()
+      and desk.app.coach.weak_spots(:single) == before.coach.weak_spots(:single)
   }
 }
 
