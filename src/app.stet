@@ -5,7 +5,7 @@ import ./coach { Coach }
 import ./exact { is_numeral, value_of }
 import ./grade { Grade, Length }
 import ./number { Number }
-import ./problem { Kind, Problem }
+import ./problem { Kind, Problem, Sort }
 import ./replay { Replay }
 import ./rule { Part, Rule }
 import ./score { Score }
@@ -77,15 +77,18 @@ pub type App {
     }
   }
 
+  // A problem is of the sort whose weak spots it moves.
+  claim (@round.problem is :chain(_)) == (@round.sort() is :chain)
+
   // The replay never gives the answer away.
   claim @round.replay is none or @round.verdict is not none
 
-pub fn App.new(seed: i128) -> App {
-  claim result.score.answered == 0
+pub fn App.new(seed: i128, sort: Sort = :single) -> App {
+  claim result.score.answered == 0 and result.round.sort() == sort
 
   var rng = random.new(seed)
   fresh = Coach.new()
-  round = deal(fresh, edit rng)
+  round = deal(fresh, sort, edit rng)
   App { rng, coach: fresh, round }
 }
 
@@ -129,8 +132,24 @@ pub fn App.submit(edit self) {
 }
 
 pub fn App.next_problem(edit self) {
+  claim @round.sort() == (old @round).sort()
+
+  @move_on(@round.sort())
+}
+
+pub fn App.switch_sort(edit self) {
+  claim if (old @round).verdict is none {
+    identical(self, old self)
+  } else {
+    @round.sort() != (old @round).sort()
+  }
+
+  @move_on(if @round.sort() is :chain { :single } else { :chain })
+}
+
+fn App.move_on(edit self, sort: Sort) {
   if @round.verdict is none { return }
-  @round = deal(@coach, edit @rng)
+  @round = deal(@coach, sort, edit @rng)
   @round_number += 1
 }
 
@@ -165,12 +184,14 @@ pub fn App.go_on(edit self) {
   @is_asking_to_quit = false
 }
 
+pub fn Round.sort(self) -> Sort { @kind.operation.sort }
+
 pub fn Round.shown_setting(self) -> Rule {
   if @replay is some(playing) { playing.shown } else { @setting }
 }
 
-fn deal(chooser: Coach, edit rng: Rng) -> Round {
-  kind = chooser.choose(:single, edit rng)
+fn deal(chooser: Coach, sort: Sort, edit rng: Rng) -> Round {
+  kind = chooser.choose(sort, edit rng)
   Round { kind, problem: kind.draw(edit rng) }
 }
 

@@ -1,4 +1,4 @@
-import ./helpers { as_float, chain_of, problems_of_every_kind, written }
+import ./helpers { as_float, chain_of, problems_of_every_kind, topic_of, written }
 import ./problem { Magnitude, Operation, Zone }
 import ./solution
 import ./advice
@@ -205,13 +205,26 @@ test "a learner who misses only roots is given mostly roots" {
   expect 180 < roots < 250
 }
 
+test "a learner who misses only index swaps is given mostly those" {
+  var app = App.new(7, :chain), swaps = 0
+  for _ in 0..300 {
+    truth = app.round.problem.answer()
+    is_swap = kind_of(app.round.problem).operation is :index_swap
+    if is_swap { swaps += 1 }
+    app.answer("{if is_swap { truth.times(written("1.3")) } else { truth }}")
+    app.next_problem()
+  }
+
+  expect 180 < swaps < 250
+}
+
 // What a problem is about, going by its own numbers and not by what the coach asked for.
 fn kind_of(problem: Problem) -> Kind {
   (operation, first): (Operation, Number) = match problem {
     :product(a, _) => (:product, a)
     :quotient(a, _) => (:quotient, a)
     :root(a) => (:root, a)
-    :chain(_) => panic("no chain is dealt")
+    :chain(chain) => (topic_of(chain), chain.numbers[0])
   }
 
   zone: Zone = match problem.answer().digits / 100_000 {
@@ -233,7 +246,7 @@ fn kind_of(problem: Problem) -> Kind {
 
 test "a learner's weak zone and size of number come up most, and every kind still comes up" {
   (weak_zone, weak_size) = each((Zone.low, Magnitude.large), (Zone.high, Magnitude.small))
-  var app = App.new(7), dealt = List<Kind>()
+  var app = App.new(7, each(Sort.all)), dealt = List<Kind>()
   for _ in 0..1000 {
     kind = kind_of(app.round.problem)
     expect app.round.kind == kind

@@ -2,12 +2,13 @@
 import extra/term_ui as ui
 import extra/tui { Frame }
 import ./app { App }
+import ./problem { Sort }
 import ./view
 
 pub data Desk { app: App, session: ui.Session }
 
-pub fn Desk.new(size: (Int, Int) = (80, 24), seed: Int = 1) -> Desk {
-  var desk = Desk { app: App.new(seed), session: ui.Session.new(size) }
+pub fn Desk.new(size: (Int, Int) = (80, 24), seed: Int = 1, sort: Sort = :single) -> Desk {
+  var desk = Desk { app: App.new(seed, sort), session: ui.Session.new(size) }
   _ = desk.screen()
   desk
 }

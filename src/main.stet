@@ -9,12 +9,13 @@ import extra/term_ui as ui
 import ./app { App }
 import ./view
 
-// Practice products, quotients and square roots on a slide rule.
+// Practice products, quotients, square roots and chains on a slide rule.
 data Options {
-  seed: Int?,  // start from this number, to get the same problems again
+  seed: Int?,    // start from this number, to get the same problems again
+  chains: Bool,  // start with a chain of three or four numbers
 }
 
-Options is cli.Cli { seed as "--seed N" }
+Options is cli.Cli { seed as "--seed N", chains as "--chains" }
 
 // How long the program has to finish after a signal such as SIGTERM.
 const time_to_stop = 5s
@@ -34,7 +35,8 @@ fn run_on_screen(edit app: App) -> ui.Ending {
 
 fn main() -> u8 {
   options = cli.read<Options>("slide-rule") catch e { return cli.report(e) }
-  var app = App.new(options.seed else Random.below(Int.max_value()))
+  seed = options.seed else Random.below(Int.max_value())
+  var app = App.new(seed, if options.chains { :chain } else { :single })
   ending = run_on_screen(edit app) catch e {
     return io.report(1, "slide-rule: can't use the terminal: {e}")
   }

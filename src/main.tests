@@ -29,6 +29,14 @@ test "the score is left on the terminal" {
   expect Stdout.out.ends_with("Reading 1/1   Decimal 0/1\n")
 }
 
+test "--chains starts with a chain" {
+  run_as_written()
+  Env.arguments = ["--chains", "--seed", "1"]
+  Stdin.after(1s, "qy")
+  expect main() == 0 and Stdout.out.contains("{App.new(1, :chain).round.problem}")
+  expect Stdout.out.contains("multiply by turns")
+}
+
 test "with no seed, two runs set different problems" {
   run_as_written()
   var outputs = List<List<u8>>()

@@ -4,6 +4,7 @@ import extra/tui { Key, Mods, Run, Style }
 import ./advice
 import ./app { App, Verdict }
 import ./drawing
+import ./problem { Sort }
 import ./replay { Replay }
 import ./rule { Part }
 
@@ -153,7 +154,7 @@ fn message(app: App) {
 
 fn guidance(app: App) {
   for sentence in advice.method(app.round.problem) { ui.label(sentence, style: muted) }
-  weak_spots = app.coach.weak_spots(:single)
+  weak_spots = app.coach.weak_spots(app.round.sort())
   if app.round.was_refused {
     ui.label(advice.on_refusal(app.round.typed), style: fair)
   } else if not weak_spots.is_empty() {
@@ -216,7 +217,8 @@ fn answer_keys(edit app: App) {
 fn review_keys(edit app: App) {
   if ui.is_pressed(:enter) { app.next_problem() }
   if ui.is_pressed(:char('r')) { app.step_replay() }
-  key_menu([("r", "replay"), ("Enter", "next")])
+  if ui.is_pressed(:char('c')) { app.switch_sort() }
+  key_menu([("r", "replay"), ("Enter", "next")], [("c", other_sort(app.round.sort()))])
 }
 
 fn replay_keys(edit app: App, playing: Replay) {
@@ -224,11 +226,19 @@ fn replay_keys(edit app: App, playing: Replay) {
   if ui.is_pressed(:char('r')) { app.step_replay() }
   if ui.is_pressed(:escape) { app.stop_replay() }
   if ui.is_pressed(:enter) { app.next_problem() }
-  key_menu([
+  if ui.is_pressed(:char('c')) { app.switch_sort() }
+  keys = [
     ("r", if playing.is_at_last_move() { "finish" } else { "next move" }),
     ("Esc", "back to your setting"),
     ("Enter", "next problem"),
-  ])
+  ]
+
+  key_menu(keys, [("c", other_sort(app.round.sort()))])
+}
+
+table other_sort(sort: Sort) -> Str {
+  :single => "chains"
+  :chain  => "single problems"
 }
 
 fn quit_question(edit app: App) {
@@ -246,10 +256,10 @@ fn quit_question(edit app: App) {
   ui.label("Quit? Press y to quit, or any other key to go on.", style: fair)
 }
 
-fn key_menu(keys: [(Str, Str)]) {
+fn key_menu(keys: [(Str, Str)], keys_below: [(Str, Str)] = []) {
   ui.column(() => {
     key_line("", keys)
-    key_line("", [("q", "quit")])
+    key_line("", keys_below + [("q", "quit")])
   })
 }
 

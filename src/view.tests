@@ -379,7 +379,7 @@ fn Desk.wait(edit self, frames: Int) {
 }
 
 test "r replays the proper setting one move at a time, and then returns to the grades" {
-  var desk = Desk()
+  var desk = Desk(sort: each(Sort.all))
   for _ in 0..8 {
     desk.press("FL1\r")
     moves = solution.moves(desk.app.round.problem)
@@ -438,6 +438,70 @@ test "a replay leaves the learner's setting alone" {
   expect desk.app.round.shown_setting() == Rule { cursor: 100 }
 }
 
+fn Desk.is_on_chain(edit self, round_number: Int) -> Bool {
+  expect @screen().contains("{round_number}. {@app.round.problem} = _")
+  @app.round.problem is :chain(_)
+}
+
+test "c switches between single problems and chains, which share a score and a numbering" {
+  var desk = Desk(seed: 3)
+  before = desk.screen()
+  desk.press("c")
+  expect desk.screen() == before and before.contains("1. √11.4 = _")
+
+  desk.press("3.38\rc")
+  expect desk.is_on_chain(2) and desk.screen().contains("Reading 1/1   Decimal 1/1")
+  desk.answer_times("1")
+  graded = desk.screen()
+  desk.press("qc")
+  expect desk.screen() == graded
+
+  desk.press("\rFLc")
+  expect desk.is_on_chain(3)
+  desk.answer_times("1")
+  desk.press("rc")
+  expect not desk.is_on_chain(4) and desk.screen().contains("Reading 3/3   Decimal 3/3")
+  desk.expect_rule(Rule {})
+}
+
+test "without c, a seed's problems are as they were before chains" {
+  var desk = Desk(seed: 3)
+  desk.press("3.38\r\r")
+  expect desk.screen().contains("2. √10300 = _")
+}
+
+test "c is listed just when it works, with the sort that it brings" {
+  (sort, listed) =
+    each((Sort.single, "c chains  q quit"), (Sort.chain, "c single problems  q quit"))
+  var desk = Desk((68, 22), sort: sort)
+  expect not desk.screen().contains(" c ")
+  desk.press(each("1\r", "1\rr"))
+  expect desk.screen().contains(listed)
+    and desk.screen().contains("H L leap") == (desk.app.round.replay is none)
+}
+
+test "a chain's method is shown until it's answered" {
+  var desk = Desk((68, 22), sort: :chain)
+  expect desk.below_question()[..2] == [
+    "Start on D, divide and multiply by turns while both remain, and",
+    "swap the index when a number is off the end. Then read D.",
+  ]
+  desk.press("1\r")
+  expect not desk.screen().contains("by turns")
+}
+
+test "a chain's topic is named only during a chain, and an operation only during a single problem" {
+  var desk = Desk(sort: each(Sort.all))
+  missed = desk.app.round.kind
+  desk.answer_times("10")
+  desk.press("\r")
+  expect desk.below_question()[2]
+    == "Weak spots: {missed.operation.topic}, {missed.magnitude.topic}"
+  desk.answer_times("1")
+  desk.press("c")
+  expect desk.below_question()[2] == "Weak spots: {missed.magnitude.topic}"
+}
+
 const asks_to_quit = "Quit? Press y to quit, or any other key to go on."
 
 // The keys that lead to each stage of a problem: answering, refused, graded and replaying.
@@ -453,7 +517,7 @@ test "q asks before quitting, at every stage and on the smallest screen, and y o
 
 test "any other key only takes the question away" {
   set_time_limit(120s)
-  var desk = Desk(seed: 3)
+  var desk = Desk(seed: 3, sort: each(Sort.all))
   desk.press(each(stages))
   desk.wait(50)
   (round, runs) = (copy desk.app.round, desk.frame().runs())
@@ -516,7 +580,7 @@ test "the question is still there when there's room again" {
 }
 
 test "no keys break the session" (choices: List<u8>) {
-  keys = ["\r", "\r", "r", "r", "7", "0", ".", "\x7f", "\x1b", "A", "F", "H", "L", "q"]
+  keys = ["\r", "\r", "r", "r", "7", "0", ".", "\x7f", "\x1b", "A", "F", "H", "L", "q", "c"]
   var desk = Desk()
   for choice in choices.first_items(60) {
     desk.press(keys[choice % keys.size])

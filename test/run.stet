@@ -33,6 +33,8 @@ fn main() {
   wait_for(terminal, edit screen, "too far left")
   terminal.add("r".bytes)
   wait_for(terminal, edit screen, "Replay, move 1")
+  terminal.add("c".bytes)
+  wait_for(terminal, edit screen, "divide and multiply by turns")
   terminal.add("q".bytes)
   wait_for(terminal, edit screen, "Quit? Press y to quit")
   terminal.add("y".bytes)
