@@ -56,7 +56,8 @@ None.
 - For a chain, "pure chains", "mixed chains" or "index swaps" takes the operation's place. "Weak
   spots" names one of those only during a chain, and an operation only during a single problem.
 - At 68 by 22, the whole chain, the true answer, the keys and every line of the replay fit. Only a
-  typed answer of over eight characters may scroll.
+  typed answer of over eight characters may scroll, until a problem's number has five digits. Then
+  the very longest chains leave room for only seven.
 - `q` asks before quitting, in place of the list of keys. `y` or `Y` quits, and Ctrl-C does at any
   time. Any other key only takes the question away. Pasted text doesn't answer it, and a replay's
   move waits while it's shown.

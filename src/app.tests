@@ -1,3 +1,4 @@
+import ./desk { Desk }
 import ./helpers { as_float, chain_of, problems_of_every_kind, topic_of, written }
 import ./problem { Magnitude, Operation, Zone }
 import ./solution
@@ -274,4 +275,28 @@ test "a long session keeps its score" {
   }
 
   expect "{app.score}" == "Reading 150/300   Decimal 200/300"
+}
+
+// This is about the view, but only this module's tests can set a problem and its number.
+test "on the smallest screen, the longest chain fits with its answer and eight typed characters" {
+  set_time_limit(120s)
+  longest = "0.00101 × 0.0102 ÷ 0.0998 ÷ 0.0999"
+  round_number = each(1, 10, 100, 9999)
+  typed = each("1", "0.001033", "0.0010333", "0.00103330000000000001")
+  var desk = Desk((each(68, 69, 80), 22))
+  desk.app.round.problem = :chain(chain_of(longest))
+  desk.app.round_number = round_number
+  desk.press(typed)
+  expect desk.screen().contains("{typed.last_bytes(13)}_\n")
+
+  for key in ["\r", "r"] {
+    desk.press(key)
+    screen = desk.screen()
+    question = screen.lines().first_where(line => line.contains(" = ")) else panic("no question")
+    [.., shown, _, _] = question.words().list() else panic("{question} is too short")
+    expect question.words().list().join(" ")
+      == "{round_number}. {longest} = {shown} Answer: 0.001033"
+    expect shown == typed
+      or (typed.size > 8 and shown.char_count() >= 8 and typed.ends_with(shown.trim_prefix("…")))
+  }
 }

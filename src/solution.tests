@@ -327,6 +327,7 @@ test "a chain's guide takes a second digit only where it's needed" {
 
 fn expect_good_guide(chain: Chain) {
   guide = estimate(:chain(chain))
+  expect guide.char_count() <= 66
   [.., shown] = numbers_in(guide) else panic("{guide} isn't an estimate")
   (sum, _) = guide.trim_prefix("As a guide, ").cut_text(" is about ")
   rough = chain_of(sum)
@@ -341,6 +342,18 @@ fn expect_good_guide(chain: Chain) {
   truth = as_float(chain.truth().value)
   expect (shown / exact - 1.0).abs() < 0.05
   expect [shown, exact].all(value => truth / 3.0 <= value <= truth * 3.0)
+}
+
+test "the longest guides fit the screen" {
+  expect_good_guide(
+    chain_of(
+      each(
+        "0.00151 × 0.0152 ÷ 0.0149 ÷ 0.0148",
+        "0.00149 × 0.0148 ÷ 0.0151 ÷ 0.0152",
+        "0.00151 ÷ 0.0149 ÷ 0.0148 ÷ 0.0147",
+      )
+    )
+  )
 }
 
 test "a chain's guide is within a factor of three, however badly its numbers round" {

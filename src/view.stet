@@ -21,6 +21,9 @@ const key_rows = 2
 // A longer answer scrolls.
 const answer_columns = 14
 
+// The blank columns between a graded answer and the true one.
+const answer_gap = 3
+
 // The three sizes of move, in steps.
 const fine = 1
 const coarse = 10
@@ -89,8 +92,8 @@ fn practice(edit app: App, columns: Size, rows: Size) {
   })
 
   ui.column(padding: (0, if spare_rows >= 2 { 1 } else { 0 }), () => {
+    question(app, columns)
     centered(text_columns, columns, () => {
-      question(app)
       ui.column(height: :fixed(message_rows), () => message(app))
     })
   })
@@ -126,25 +129,29 @@ fn lens(app: App) {
   })
 }
 
-fn question(app: App) {
-  typed = app.round.typed
-  shown = if typed.size > answer_columns {
-    "…{typed.last_bytes(answer_columns - 1)}"
-  } else {
-    typed
-  }
+// The longest chain and its true answer take 53 columns. To keep them whole, the line spreads into
+// the margins, then closes the gap, and only then scrolls more of what was typed.
+fn question(app: App, columns: Size) {
+  is_graded = app.round.verdict is not none
+  label = "{app.round_number}. "
+  asked = "{app.round.problem} = "
+  ending = if is_graded { "Answer: {app.round.problem.answer().rounded(4)}" } else { "_" }
 
-  ending = if app.round.verdict is none {
-    Run { text: "_", style: key_style }
-  } else {
-    Run { text: "   Answer: {app.round.problem.answer().rounded(4)}" }
-  }
-
+  room = columns - label.size - asked.char_count() - ending.size
+  shown = scrolled(app.round.typed, min(answer_columns, room - 1))
+  spare = room - shown.char_count()
+  gap = if is_graded { min(answer_gap, spare) } else { 0 }
+  indent = min((columns - text_columns) / 2, spare - gap)
   line([
-    Run { text: "{app.round_number}. ", style: muted },
-    Run { text: "{app.round.problem} = {shown}", style: strong },
-    ending,
+    Run { text: " ".repeat(indent) },
+    Run { text: label, style: muted },
+    Run { text: "{asked}{shown}", style: strong },
+    Run { text: "{" ".repeat(gap)}{ending}", style: if is_graded { Style {} } else { key_style } },
   ])
+}
+
+fn scrolled(typed: Str, width: Int) -> Text {
+  if typed.size > width { "…{typed.last_bytes(width - 1)}" } else { typed }
 }
 
 fn message(app: App) {

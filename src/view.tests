@@ -371,6 +371,25 @@ test "no text is cut short on a small screen" {
   }
 }
 
+test "nor is any of a chain, its keys or its replay" {
+  set_time_limit(120s)
+  var desk = Desk((min_columns, min_rows), sort: :chain)
+  for _ in 0..100 {
+    problem = copy desk.app.round.problem
+    expect not desk.screen().contains("…") and desk.screen().contains("q quit")
+    desk.press("1.234567\r")
+    expect not desk.screen().contains("…") and desk.screen().contains("r replay  Enter next\n")
+    for move in solution.moves(problem) {
+      desk.press("r")
+      expect desk.below_question()[1..] == [move.action, move.reason]
+      expect desk.screen().contains("{problem} = 1.234567 ") and not desk.screen().contains("…")
+      expect desk.screen().contains(" Answer: {problem.answer().rounded(4)}\n")
+    }
+
+    desk.press("\r")
+  }
+}
+
 fn Desk.wait(edit self, frames: Int) {
   for _ in 0..frames {
     @session.advance(frame_time)
