@@ -1,6 +1,7 @@
 // A careful learner, who sees only the text on the screen and acts only through keys. It finds a
 // label in the magnified view, counts ticks from there, and judges by eye between two ticks.
 import ./desk { Desk }
+import ./problem { Sort }
 
 // A scale as the learner knows it: its rows in the magnified view, and its ticks in hundredths.
 data Known { label_row: Int, tick_row: Int, ticks: List<Int> }
@@ -99,6 +100,46 @@ fn number_for(letter: Str, screen: Str, first: F64, second: F64) -> F64 {
   on_scale(if is_first { first } else { second }, 1.0)
 }
 
+// Goes to whichever index of C is over D, and returns it.
+fn find_index(edit desk: Desk) -> F64 {
+  screen = desk.screen()
+  index = if read_scale(screen, scale_c) <= read_scale(screen, scale_d) { 1.0 } else { 10.0 }
+  bring(edit desk, cursor, scale_c, index)
+  index
+}
+
+// Heads for a number on C, and swaps the index if the cursor meets its stop first.
+fn find_multiplier(edit desk: Desk, target: F64) {
+  bring(edit desk, cursor, scale_c, target)
+  if (read_scale(desk.screen(), scale_c) / target).ln().abs() < 0.001 { return }
+  other_index = 10.0 / find_index(edit desk)
+  bring(edit desk, slide, scale_c, other_index)
+  bring(edit desk, cursor, scale_c, target)
+}
+
+// Follows a chain's method, and returns its value. `words` are its numbers and signs.
+fn work_chain(edit desk: Desk, words: [Str]) -> F64 {
+  var value = number_in(words[0]), multipliers = List<F64>(), divisors = List<F64>()
+  bring(edit desk, cursor, scale_d, on_scale(value, 1.0))
+  for pair in words[1..].chunks(2) {
+    operand = number_in(pair[1])
+    edit operands = if pair[0] == "×" { multipliers } else { divisors }
+    operands.push(on_scale(operand, 1.0))
+    value = if pair[0] == "×" { value * operand } else { value / operand }
+  }
+
+  for turn in 0..max(multipliers.size, divisors.size) {
+    bring(edit desk, slide, scale_c, if turn < divisors.size { divisors[turn] } else { 1.0 })
+    if turn < multipliers.size {
+      find_multiplier(edit desk, multipliers[turn])
+    } else {
+      _ = find_index(edit desk)
+    }
+  }
+
+  value
+}
+
 // Sets the rule for the problem on the screen, and returns a rough idea of the answer.
 fn set_rule(edit desk: Desk) -> F64 {
   screen = desk.screen()
@@ -107,6 +148,10 @@ fn set_rule(edit desk: Desk) -> F64 {
   if words[1].strip_prefix("√") is some(radicand) {
     bring(edit desk, cursor, scale_a, on_scale(number_in(radicand), 2.0))
     return number_in(radicand).sqrt() * 1.5
+  }
+
+  if screen.contains("divide and multiply by turns") {
+    return work_chain(edit desk, words[1..words.size - 2]) * 1.5
   }
 
   (x, y) = (number_in(words[1]), number_in(words[3]))
@@ -134,7 +179,7 @@ fn solve(edit desk: Desk) {
 test "a careful reading of the screen earns full marks" {
   set_time_limit(120s)
   size = each((68, 22), (80, 24), (133, 40))
-  var desk = Desk(size, seed: size.0)
+  var desk = Desk(size, seed: size.0, sort: each(Sort.all))
   for _ in 0..40 {
     solve(edit desk)
     expect desk.screen().contains("✓ Reading") and desk.screen().contains("✓ Decimal")
