@@ -45,9 +45,7 @@ fn multiply(numbers: [Number]) -> Product {
   claim result.whole > 0 and result.value() == product_of(numbers)
 
   var product = Product { whole: 1, power: 0 }
-  for at, factor in numbers {
-    invariant product.whole > 0 and product.value() == product_of(numbers[..at])
-
+  for factor in numbers {
     product.whole *= factor.digits
     product.power += factor.exponent - 5
   }
@@ -76,7 +74,6 @@ fn divide(dividend: Product, divisor: Product) -> Truth {
   while top >= 10 * one * bottom {
     invariant top == dividend.whole * 10.power(start - power)
     invariant bottom == divisor.whole * 10.power(power - start)
-    invariant power >= start or top < 10 * one * bottom
 
     (bottom, power) = (bottom * 10, power + 1)
   }

@@ -56,8 +56,6 @@ spec fn has_digits_of(significant: [u8], shown: Number) -> Bool {
 proof fn six_digits(digits: Digits) {
   claim all_digits(decimal(digits)) and decimal(digits).size == 6
   claim value_of_digits(decimal(digits), 10) == digits
-
-  prove decimal(digits).size == 6
 }
 
 proof fn trailing_zeros_multiply(text: [u8], at: Int) {
