@@ -1,7 +1,8 @@
 # Slide Rule Practice
 
-A terminal trainer for the slide rule. It sets you products, quotients and square roots, and grades
-your reading of the scale and your decimal point separately. Problems lean toward what you miss.
+A terminal trainer for the slide rule. It sets you products, quotients, square roots and chains, and
+grades your reading of the scale and your decimal point separately. Problems lean toward what you
+miss.
 
     stet build
     tmp/main
@@ -26,8 +27,9 @@ is a magnified view of what's under the hairline, divided like a ten-inch rule. 
 | the cursor | `j` `k`, or ← → | `h` `l`, or Shift with ← → | `H` `L` |
 
 Type the answer with its decimal point, and press Enter. Then `r` replays the proper setting, one
-move for each press, and Esc goes back to your own. Enter brings the next problem. To quit, press
-`q` and then `y`. Any other key after `q` only takes the question away. Ctrl-C quits at once.
+move for each press, and Esc goes back to your own. Enter brings the next problem, and `c` does too,
+but switches between single problems and chains. To quit, press `q` and then `y`. Any other key
+after `q` only takes the question away. Ctrl-C quits at once.
 
 An answer can have only digits and one decimal point. A comma is the point for some people and marks
 thousands for others, so the program doesn't guess. If you type a comma, `e`, `E`, `+`, `-` or a
@@ -37,10 +39,37 @@ Other stray keys are ignored.
 To try it, run `tmp/main --seed 3`, which begins with √11.4. Press `L` ten times, `l` five times and
 `k` seven times to put the hairline over 11.4 on A. Read D, type `3.38` and press Enter.
 
+## Chains
+
+A chain has three or four numbers, with every × before every ÷, such as 2.5 × 4.8 ÷ 1.5. Run
+`tmp/main --chains` to start with one, or press `c` after a grade or during a replay. Enter then
+brings more of them, and `c` goes back to single problems. Both share one score and one numbering.
+
+The rule carries the result, so you read D only at the end. Put the hairline on the first number on
+D. Then divide and multiply by turns, beginning with a division, and end with whichever numbers
+remain:
+
+- **To divide,** slide the divisor on C under the hairline. If another division or the reading comes
+  next, move the hairline to the index of C (its 1 or 10) that's over D.
+- **To multiply just after dividing,** only move the hairline to the number on C. If that's past an
+  end of D, first **swap the index**: move the hairline to the index that's over D, and slide the
+  other index under the hairline.
+- **To multiply otherwise,** slide an index under the hairline, and move the hairline to the number
+  on C.
+
+So for 2.5 × 4.8 ÷ 1.5, put the hairline on 2.5 on D, slide 1.5 on C under it, move it to 4.8 on C,
+and read 8-0-0. To place the point, round each number to one digit, or two where that's too rough.
+
+Chains have three weak spots of their own. "Pure chains" have only × or only ÷. "Mixed chains" have
+both, and "index swaps" have both and need a swap. The part of D and the size of the numbers are
+shared with single problems.
+
 ## Marks
 
 - **Reading:** a full mark for digits within 0.6%, which is five magnified columns, and half a mark
-  within 2%. Where you put the point makes no difference.
+  within 2%. Each setting adds error, so the full mark allows 0.8% for a chain of three numbers, and
+  1.0% for four. Only an answer's first six digits are graded, and where you put the point makes no
+  difference.
 - **Decimal:** a mark if the point is in the right place for the digits that you read. So 9.99 for
   10.01 earns both marks, and 99.9 earns only the one for reading. However wrong the digits are, the
   point is right if the answer is within a factor of two of the true one, or if it has the same order
@@ -54,19 +83,23 @@ Proved, for every call that returns:
   with the point where you put it, and is graded. Anything else is refused, and the answer, the
   problem, the setting, the scores and the weak spots stay as they were. Which keys go into the
   answer, and which message is shown, is only tested.
-- The true answer is the exact product, quotient or root, cut off after six significant digits, and
-  it counts as exact just if nothing was cut. Every grade in a session compares those two six-digit
-  numbers, for the problem that was set.
-- An answer whose first six digits are within 0.6% of the exact one earns both marks, and one within
-  a factor of two earns the decimal mark, even across a power of ten. An answer with the decimal mark
-  is never out by more than a factor of five, and its first six digits earn reading marks only
-  within the limits above. Those limits are exact if nothing was cut from the true answer, and
-  otherwise up to 0.001% wider on the high side.
+- The true answer is the exact product, quotient, root or value of the whole chain, cut off after
+  six significant digits, and it counts as exact just if nothing was cut. Every grade in a session
+  compares those two six-digit numbers, for the problem that was set. How a problem is written on
+  the screen is only tested.
+- An answer whose first six digits are within 0.6% of the exact one earns both marks, or within 0.8%
+  for a chain of three numbers and 1.0% for four. One within a factor of two earns the decimal mark,
+  even across a power of ten. An answer with the decimal mark is never out by more than a factor of
+  five, and its first six digits earn reading marks only within the limits above. Those limits are
+  exact if nothing was cut from the true answer, and otherwise up to 0.001% wider on the high side.
 - Moving an answer's point never changes its reading grade, and changes its decimal error place for
   place.
 - The scores start at zero and move only when an answer is graded. Then they rise by exactly the
   marks that it earned. Each problem counts once, stays until it's graded, can't be graded again,
   and has no replay before its grade.
+- A session starts with the sort of problem that it's asked for, and going on keeps that sort.
+  Switching changes nothing before a grade, and brings the other sort after one. Which key or option
+  does which is only tested.
 - Asking about quitting, and taking the question away, change nothing else in the session. That no
   key does anything more while it's shown is only tested.
 - A number is written out as exactly its value, and rounding goes to the nearest, with halves up.
@@ -74,27 +107,36 @@ Proved, for every call that returns:
 - Given where two numbers are on the scales, the replay's final setting stays on the rule, and puts
   the hairline at their sum or difference, give or take the length of a scale. Finding where they
   are is only tested.
+- In a chain, a multiplication just after a division stays on the rule too. It leaves the slide alone
+  unless the number is past an end of D, and then moves it by just the length of a scale. Putting a
+  chain's moves together is only tested.
 - A grade moves the weights of just the three topics that its problem was chosen for: up for a miss
   and down for a success, until a fixed limit. No topic's weight is less than an eleventh of the
   total for its group of three. Drawing problems by those weights is only tested.
 
 Checked as it runs: that the cursor and slide are on the rule, and that no count or exponent
-overflows. The proofs don't rule out a panic, except in the replay's final setting.
+overflows. The proofs don't rule out a panic, except in working out those settings for the replay.
 
 Only tested:
 - The logarithms. The whole rule's ticks and both views' labels are checked at every width from 68
   to 400 and at four wider ones, each at one setting. Both views' ticks are also checked at generated
-  settings. A simulated learner who sees only the screen earns full marks on 120 problems.
+  settings. A simulated learner who sees only the screen earns full marks on 120 single problems
+  and 120 chains.
 - That the proper setting earns the reading mark, even a column out. This is tried for every pair of
-  three-digit numbers, and every root.
-- The replay's moves and words. On 550 problems, doing what the words say gives the setting that's
-  shown and the right answer, and the estimate is true and good enough to place the point.
+  three-digit numbers, and every root. For chains, a true reading at each step of D is tried
+  against answers that are a column and a half away for each number.
+- The replay's moves and words. On 550 single problems and 548 chains, doing what the words say
+  gives the setting that's shown and the right answer, and the estimate is true and good enough to
+  place the point. A chain's replay sets only its own numbers, in the order above, and reads only at
+  the end. Its estimate is also tried on every mix of nine numbers that round badly.
 - The method that's shown, and that the percentage error is true and agrees with the mark.
-- What's said about the hairline after a miss, at each column near the answer on those 550 problems.
+- What's said about the hairline after a miss, at each column near the answer on those problems.
 - That the hairline can be seen and hides nothing, by the contrast of the standard 256 colors. With
   16, which depend on the terminal's theme, it's only checked that the colors differ. With none, the
   hairline shows only by its pointers and where it crosses a blank.
-- That a problem is of the kind that was chosen, and that weak spots come up more often.
+- That a problem is of the kind that was chosen, that a chain's answer is from 0.001 to 1000000,
+  and that weak spots come up more often.
+- That the longest chain, its answer, the keys and the replay fit in 68 columns and 22 rows.
 - The keys, and that the screen shows the session's own rule, marks and score. Generated runs of keys
   are typed as answers and compared with a plain model, and every ASCII key is tried at the question
   about quitting.
