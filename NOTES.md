@@ -1,7 +1,9 @@
 # Notes
 
 ## Open questions about the spec
-None.
+- Should the question about quitting stop a problem's clock? The ticket on times names no pause, but
+  by rule 10 a question that I decline costs me nothing, so its time is left out. The problem stays
+  in sight meanwhile, so thinking at the question isn't timed.
 
 ## Rules that must always hold
 1. Every tick sits where its logarithm puts it, to the nearest column. Each label is on its own
@@ -23,6 +25,8 @@ None.
     earn the full reading mark.
 12. A chain's replay never has me read or set a partial result.
 13. Every rule for single problems holds for chains too.
+14. How long I take never changes my marks, my weak spots or which problem comes next.
+15. The averages agree with the times that I was shown.
 
 ## Other rules that a user would notice
 - Operands have three significant digits. None is a power of ten, and no two in a problem have
@@ -64,5 +68,12 @@ None.
 - In a window that's too small, the only key is `q`, which quits at once. The session waits until
   there's room, and so does a question about quitting.
 - A seed gives the same problems again only for the same grades, since those steer the choice.
-- Weak spots aren't saved between runs.
-- The score is printed on leaving, if anything was answered.
+- A problem's time runs from when it appears until it's graded, and a refused answer neither stops
+  nor restarts it. It waits at the question about quitting, in a window that's too small, and while
+  Ctrl-Z has the program suspended.
+- The time is shown only with the marks, at the end of the reading's line, in minutes and whole
+  seconds. At 68 by 22, it fits beside the words about the reading.
+- Weak spots and times aren't saved between runs.
+- The score is printed on leaving, if anything was answered. A second line has the average time of
+  each sort that has a problem with both full marks: the mean of those problems' times as they were
+  shown, with any part of a second dropped.
