@@ -9,6 +9,7 @@ import ./problem { Kind, Problem, Sort }
 import ./replay { Replay }
 import ./rule { Part, Rule }
 import ./score { Score }
+import ./times { Seconds }
 
 // How many steps the hairline may be from the answer and still be on it. The reading mark allows
 // five, and two of those may go in rounding, so a true reading of such a setting earns it. A
@@ -27,6 +28,7 @@ pub data Round {
   typed: Text = "",
   // Whether Enter was pressed on `typed` as it stands, and found no number to grade.
   was_refused: Bool = false,
+  time_worked: Duration = 0s,
   verdict: Verdict? = none,
   replay: Replay? = none,
 }
@@ -43,6 +45,9 @@ pub type App {
   pub readonly round_number: Int = 1,
   pub readonly score: Score = Score.new(),
   pub readonly is_asking_to_quit: Bool = false,
+  // The last reading that `keep_time` was given, and whether the problem has been in sight since.
+  clock: Duration = 0s,
+  is_in_sight: Bool = false,
 }
   // Every problem that has been answered counts exactly once.
   claim @score.answered == if @round.verdict is none { @round_number - 1 } else { @round_number }
@@ -90,6 +95,20 @@ pub fn App.new(seed: i128, sort: Sort = :single) -> App {
   fresh = Coach.new()
   round = deal(fresh, sort, edit rng)
   App { rng, coach: fresh, round }
+}
+
+// Brings the problem's time up to `now`, which is how long the program has been running. Call it
+// before anything else that happens at that moment. To call it again then adds nothing.
+pub fn App.keep_time(edit self, now: Duration, is_in_sight: Bool) {
+  require now >= @clock
+
+  // A question about quitting has to cost nothing, so its time isn't counted.
+  if @is_in_sight and @round.verdict is none and not @is_asking_to_quit {
+    @round.time_worked += now - @clock
+  }
+
+  @clock = now
+  @is_in_sight = is_in_sight
 }
 
 pub fn App.push(edit self, part: Part, steps: Int) { @round.setting.push(part, steps) }
@@ -185,6 +204,9 @@ pub fn App.go_on(edit self) {
 }
 
 pub fn Round.sort(self) -> Sort { @kind.operation.sort }
+
+// The time as it's shown, with any part of a second dropped.
+pub fn Round.seconds(self) -> Seconds { @time_worked.seconds() }
 
 pub fn Round.shown_setting(self) -> Rule {
   if @replay is some(playing) { playing.shown } else { @setting }

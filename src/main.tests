@@ -29,6 +29,19 @@ test "the score is left on the terminal" {
   expect Stdout.out.ends_with("Reading 1/1   Decimal 0/1\n")
 }
 
+test "the time goes by the clock, and leaves out a spell in a window that's too small" {
+  run_as_written()
+  Env.arguments = ["--seed", "3"]
+  for (time, columns) in [(2s, 40), (32s, 80)] {
+    Terminal.after(time, columns, 24)
+    Signals.after(time, :winch)
+  }
+
+  Stdin.after(33.7s, "3.38\r")
+  Stdin.after(40s, "qy")
+  expect main() == 0 and Stdout.out.contains("Time 0:03")
+}
+
 test "--chains starts with a chain" {
   run_as_written()
   Env.arguments = ["--chains", "--seed", "1"]

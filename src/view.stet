@@ -7,6 +7,7 @@ import ./drawing
 import ./problem { Sort }
 import ./replay { Replay }
 import ./rule { Part }
+import ./times
 
 // The smallest screen that holds everything, with a label of every scale in the magnified view.
 const min_columns = 68
@@ -59,10 +60,13 @@ const nudges = [
   Nudge { key: :right, mods: :shift, part: :cursor, steps: coarse },
 ]
 
-// This runs again after every key or timer, so the state changes only inside a handler.
+// This runs again after every key or timer, so the state changes only inside a handler. Keeping
+// time needs none, since that comes out the same however often it's done.
 pub fn show(edit app: App) {
   ui.with_size((columns, rows) => {
-    if columns < min_columns or rows < min_rows {
+    is_too_small = columns < min_columns or rows < min_rows
+    app.keep_time(ui.elapsed(), is_in_sight: not is_too_small)
+    if is_too_small {
       ui.text(
         "The rule needs {min_columns} columns and {min_rows} rows. Enlarge the window, or press q."
       )
@@ -186,6 +190,7 @@ fn feedback(app: App, verdict: Verdict) {
   line([
     reading,
     Run { text: "  {advice.on_reading(verdict, problem.answer(), problem.length())}" },
+    Run { text: "   Time {times.minutes_and_seconds(app.round.seconds())}" },
   ])
   line([decimal, Run { text: "  {advice.on_decimal(verdict.grade)}" }])
   if verdict.slip is some(slip) { ui.label(advice.on_slip(slip)) }

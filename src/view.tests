@@ -598,6 +598,91 @@ test "the question is still there when there's room again" {
   expect desk.screen().contains(asks_to_quit)
 }
 
+fn Desk.press_after(edit self, time: Duration, keys: Str) {
+  @session.advance(time)
+  @press(keys)
+}
+
+fn Desk.shows_time(edit self, time: Str) -> Bool { @below_question()[0].ends_with(" Time {time}") }
+
+test "the reading's line ends with the time, which stays as it was, even after a replay" {
+  var desk = Desk(seed: 3)
+  expect desk.screen().contains("√11.4") and not desk.screen().contains("Time")
+  desk.press_after(3.7s, "3.38\r")
+  marks = desk.below_question()
+  expect marks[0] == "✓ Reading  good, 0.1% high   Time 0:03"
+  desk.press_after(5s, "")
+  expect desk.below_question() == marks
+  desk.press("r")
+  desk.press_after(5s, "\x1b")
+  expect desk.below_question() == marks
+}
+
+test "looking at the marks or the replay is part of no problem's time" {
+  var desk = Desk(seed: 3)
+  desk.press_after(3.7s, each("3.38\r", "3.38\rr"))
+  desk.press_after(10s, each("\r", "c"))
+  desk.press_after(6.7s, "101.5\r")
+  expect desk.shows_time("0:06")
+}
+
+test "any part of a second is dropped from the time, whatever the marks" {
+  (time, shown) = each((0.9s, "0:00"), (4.5s, "0:04"), (59.9s, "0:59"), (60s, "1:00"))
+  var desk = Desk(seed: 3)
+  desk.press_after(time, each("3.38\r", "33.8\r", "3.42\r", "99\r"))
+  expect desk.shows_time(shown)
+}
+
+test "no clock shows while I'm answering" {
+  var desk = Desk(sort: each(Sort.all))
+  desk.press(each("", "1\r\r"))
+  before = desk.screen()
+  desk.press_after(90s, "")
+  expect desk.screen() == before and not before.contains("Time")
+}
+
+test "the longest words about a reading fit beside the time on the smallest screen" {
+  var desk = Desk((68, 22), seed: 3)
+  desk.press_after(75m + 3s, "3.444\r")
+  expect desk.below_question()[0] == "✗ Reading  the digits are just over 2.0% high   Time 75:03"
+}
+
+test "a refused answer neither stops the clock nor starts it again" {
+  var desk = Desk(seed: 3)
+  desk.press_after(2.6s, "3,\r")
+  desk.press_after(2.6s, "\x7f.38\r")
+  expect desk.shows_time("0:05")
+}
+
+test "a question about quitting that I decline costs me no time" {
+  var desk = Desk(seed: 3)
+  desk.press_after(2.6s, "q")
+  desk.press_after(30s, "n")
+  desk.press_after(2.6s, "3.38\r")
+  expect desk.shows_time("0:05")
+}
+
+test "the clock waits while the window is too small" {
+  var desk = Desk(seed: 3)
+  for (time, size) in [(2.6s, (67, 22)), (30s, (68, 22))] {
+    desk.session.advance(time)
+    desk.session.resize(size)
+    _ = desk.screen()
+  }
+
+  desk.press_after(2.6s, "3.38\r")
+  expect desk.shows_time("0:05")
+}
+
+test "the first problem's time starts when there's room for it to appear" {
+  var desk = Desk((40, 10), seed: 3)
+  desk.session.advance(30s)
+  desk.session.resize((80, 24))
+  _ = desk.screen()
+  desk.press_after(2.6s, "3.38\r")
+  expect desk.shows_time("0:02")
+}
+
 test "no keys break the session" (choices: List<u8>) {
   keys = ["\r", "\r", "r", "r", "7", "0", ".", "\x7f", "\x1b", "A", "F", "H", "L", "q", "c"]
   var desk = Desk()
