@@ -9,7 +9,7 @@ import ./problem { Kind, Problem, Sort }
 import ./replay { Replay }
 import ./rule { Part, Rule }
 import ./score { Score }
-import ./times { Seconds }
+import ./times { Seconds, Times }
 
 // How many steps the hairline may be from the answer and still be on it. The reading mark allows
 // five, and two of those may go in rounding, so a true reading of such a setting earns it. A
@@ -44,6 +44,7 @@ pub type App {
   pub readonly round: Round,
   pub readonly round_number: Int = 1,
   pub readonly score: Score = Score.new(),
+  pub readonly times: Times = Times.new(),
   pub readonly is_asking_to_quit: Bool = false,
   // The last reading that `keep_time` was given, and whether the problem has been in sight since.
   clock: Duration = 0s,
@@ -147,6 +148,7 @@ pub fn App.submit(edit self) {
   slip: Slip? = if marks.reading is :good { none } else { @round.slip_behind(answer) }
   @round.verdict = Verdict { answer, grade: marks, slip }
   @score.add(marks)
+  @times.record(@round.sort(), marks, @round.seconds())
   @coach.record(@round.kind, marks)
 }
 

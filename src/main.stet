@@ -42,6 +42,7 @@ fn main() -> u8 {
   }
 
   if app.score.answered > 0 { Console.print("{app.score}") }
+  if app.times.summary() is some(averages) { Console.print(averages) }
   match ending {
     :quit => 0
     :interrupted => 130  // as a shell reports Ctrl-C

@@ -10,6 +10,8 @@ with Env = FakeEnv.new(),
   Stdout, Console = FakeStdout.new(),
   Terminal = FakeTerminal.new()
 
+const average = "Average time with full marks:"
+
 test "q and y quit, and the terminal is put back" {
   // If the q were lost, the program would rightly keep running.
   run_as_written()
@@ -40,6 +42,47 @@ test "the time goes by the clock, and leaves out a spell in a window that's too 
   Stdin.after(33.7s, "3.38\r")
   Stdin.after(40s, "qy")
   expect main() == 0 and Stdout.out.contains("Time 0:03")
+}
+
+test "the average is of the times that were shown, and follows the score" {
+  run_as_written()
+  Env.arguments = ["--seed", "3"]
+  Stdin.after(3.7s, "3.38\rr")
+  Stdin.after(13.7s, "\r")
+  Stdin.after(20.4s, "101.5\r")
+  Stdin.after(25s, "qy")
+  expect main() == 0 and Stdout.out.contains("Time 0:06")
+  expect Stdout.out.ends_with("Reading 2/2   Decimal 2/2\n{average} single problems 0:04\n")
+}
+
+test "single problems and chains each have their own average" {
+  run_as_written()
+  Env.arguments = ["--seed", "3"]
+  Stdin.after(2.5s, "3.38\rc")
+  Stdin.after(68s, "1667\r")
+  Stdin.after(70s, "qy")
+  expect main() == 0 and Stdout.out.contains("540 × 92.3 ÷ 29.9")
+  expect Stdout.out.contains("Time 1:05")
+  expect Stdout.out.ends_with("Decimal 2/2\n{average} single problems 0:02, chains 1:05\n")
+}
+
+test "an answer without full marks has a time, but brings no average" {
+  (answer, score) =
+    each(("33.8", "Reading 1/1   Decimal 0/1"), ("3.42", "Reading ½/1   Decimal 1/1"))
+  run_as_written()
+  Env.arguments = ["--seed", "3"]
+  Stdin.after(4.5s, "{answer}\r")
+  Stdin.after(6s, "qy")
+  expect main() == 0 and Stdout.out.contains("Time 0:04") and Stdout.out.ends_with("{score}\n")
+}
+
+test "Ctrl-C prints the average too, without the problem that I was working on" {
+  run_as_written()
+  Env.arguments = ["--chains", "--seed", "1"]
+  Stdin.after(30.5s, "293\r\r")
+  Stdin.after(50.5s, "\x03")
+  expect main() == 130 and Stdout.out.contains("959 × 7.61 ÷ 24.9")
+  expect Stdout.out.ends_with("Reading 1/1   Decimal 1/1\n{average} chains 0:30\n")
 }
 
 test "--chains starts with a chain" {
@@ -75,7 +118,8 @@ test "a question that's declined in a replay leaves the score to be printed" {
   Env.arguments = ["--seed", "3"]
   Stdin.after(1s, "3.38\rr")
   for at, key in ["q", "\x1b", "q", "y"] { Stdin.after(4s + 1s * at, key) }
-  expect main() == 0 and Stdout.out.ends_with("Reading 1/1   Decimal 1/1\n")
+  expect main() == 0
+  expect Stdout.out.ends_with("Reading 1/1   Decimal 1/1\n{average} single problems 0:01\n")
 }
 
 test "a q that's typed before the first screen asks too" {
@@ -83,7 +127,8 @@ test "a q that's typed before the first screen asks too" {
   Env.arguments = ["--seed", "3"]
   Stdin.after(0s, "q")
   Stdin.after(1s, "n3.38\rqy")
-  expect main() == 0 and Stdout.out.ends_with("Reading 1/1   Decimal 1/1\n")
+  expect main() == 0
+  expect Stdout.out.ends_with("Reading 1/1   Decimal 1/1\n{average} single problems 0:00\n")
 }
 
 test "Ctrl-C quits at once, even at the question, and isn't a success" {

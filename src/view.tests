@@ -683,6 +683,60 @@ test "the first problem's time starts when there's room for it to appear" {
   expect desk.shows_time("0:02")
 }
 
+type Millis = Int where 0 <= it <= 200_000
+type Miss = half_reading | wrong_digits | wrong_point
+
+// One problem: how long it's worked on and then looked at, how it goes, and which sort comes next.
+data Turn { working: Millis, looking: Millis, miss: Miss?, is_switched: Bool }
+
+fn Desk.finish(edit self, turn: Turn) -> List<Text> {
+  @session.advance(turn.working * 1ms)
+  @answer_times(match turn.miss {
+    none => "1"
+    some(:half_reading) => "1.015"
+    some(:wrong_digits) => "1.3"
+    some(:wrong_point) => "10"
+  })
+
+  marks = @below_question()
+  @press_after(turn.looking * 1ms, if turn.is_switched { "c" } else { "\r" })
+  marks
+}
+
+fn on_a_clock(seconds: Int) -> Text { "{seconds / 60}:{seconds % 60 / 10}{seconds % 10}" }
+
+test "the averages agree with the times that I was shown" (turns: List<Turn>) {
+  var desk = Desk((68, 22)), singles = List<Int>(), chains = List<Int>()
+  for turn in turns.first_items(8) {
+    edit counted = if desk.screen().contains("by turns") { chains } else { singles }
+    marks = desk.finish(turn)
+    seconds = turn.working / 1000
+    expect marks[0].ends_with(" Time {on_a_clock(seconds)}")
+    if marks[0].starts_with("✓") and marks[1].starts_with("✓") { counted.push(seconds) }
+  }
+
+  var averages = List<Text>()
+  for (name, shown) in [("single problems", singles), ("chains", chains)] {
+    if not shown.is_empty() {
+      averages.push("{name} {on_a_clock(shown.sum() / shown.size)}")
+    }
+  }
+
+  expect desk.app.times.summary()
+    == if averages.is_empty() {
+      none
+    } else {
+      "Average time with full marks: {averages.join(", ")}"
+    }
+}
+
+test "the parts of a second that I wasn't shown don't add up in the average" {
+  var desk = Desk(seed: 3)
+  desk.press_after(1.9s, "3.38\r\r")
+  desk.press_after(2.9s, "101.5\r")
+  expect desk.app.times.summary() == "Average time with full marks: single problems 0:01"
+}
+
 test "no keys break the session" (choices: List<u8>) {
   keys = ["\r", "\r", "r", "r", "7", "0", ".", "\x7f", "\x1b", "A", "F", "H", "L", "q", "c"]
   var desk = Desk()
