@@ -62,13 +62,15 @@ pub type App {
         == grade.judge(verdict.answer, @round.problem.truth(), @round.problem.length())
   }
 
-  // The score and the weak spots move only when an answer is graded, and then by its marks.
+  // The score, the weak spots and the averages move only when an answer is graded, and then by its
+  // marks and the time that's shown with them.
   claim every method {
     if (old self).round.verdict is none and @round.verdict is some(verdict) {
       @score.follows((old self).score, verdict.grade)
         and @coach.follows((old self).coach, (old self).round.kind, verdict.grade)
+        and @times.follows((old self).times, @round.sort(), verdict.grade, @round.seconds())
     } else {
-      @score == (old self).score and @coach == (old self).coach
+      @score == (old self).score and @coach == (old self).coach and @times == (old self).times
     }
   }
 
@@ -83,6 +85,23 @@ pub type App {
     }
   }
 
+  // A problem's time starts at zero, and gains just the time that passes. It stands still after
+  // the grade, at the question about quitting, and while the problem is out of sight.
+  claim 0s <= @round.time_worked <= @clock
+  claim every method {
+    before = old self
+    gained = @round.time_worked - before.round.time_worked
+    if @round_number != before.round_number {
+      @round.time_worked == 0s
+    } else if before.round.verdict is not none
+        or before.is_asking_to_quit
+        or not before.is_in_sight {
+      gained == 0s
+    } else {
+      gained == @clock - before.clock
+    }
+  }
+
   // A problem is of the sort whose weak spots it moves.
   claim (@round.problem is :chain(_)) == (@round.sort() is :chain)
 
@@ -91,6 +110,7 @@ pub type App {
 
 pub fn App.new(seed: i128, sort: Sort = :single) -> App {
   claim result.score.answered == 0 and result.round.sort() == sort
+  claim result.times == Times.new() and result.round.time_worked == 0s and not result.is_in_sight
 
   var rng = random.new(seed)
   fresh = Coach.new()
@@ -102,6 +122,8 @@ pub fn App.new(seed: i128, sort: Sort = :single) -> App {
 // before anything else that happens at that moment. To call it again then adds nothing.
 pub fn App.keep_time(edit self, now: Duration, is_in_sight: Bool) {
   require now >= @clock
+  claim @clock == now and @is_in_sight == is_in_sight
+  claim @differs_only_in_times(old self)
 
   // A question about quitting has to cost nothing, so its time isn't counted.
   if @is_in_sight and @round.verdict is none and not @is_asking_to_quit {
@@ -205,10 +227,45 @@ pub fn App.go_on(edit self) {
   @is_asking_to_quit = false
 }
 
+spec fn App.differs_only_in_times(self, other: App) -> Bool {
+  identical(@rng, other.rng)
+    and @coach == other.coach
+    and identical(@round, Round { ..other.round, time_worked: @round.time_worked })
+    and @round_number == other.round_number
+    and @score == other.score
+    and @is_asking_to_quit == other.is_asking_to_quit
+}
+
+// How long I take never changes my marks, my weak spots or which problem comes next. Nothing calls
+// this. It says that two sessions that differ only in their times still do so after the same step.
+pub fn times_change_nothing(take quick: App, take slow: App, step: Step) -> ProofOnly<Bool> {
+  proved require quick.differs_only_in_times(slow)
+  claim result
+
+  quick.take_step(step)
+  slow.take_step(step)
+  proof_only(quick.differs_only_in_times(slow))
+}
+
+pub type Step = submit | next_problem | switch_sort
+
+fn App.take_step(edit self, step: Step) {
+  match step {
+    :submit => @submit()
+    :next_problem => @next_problem()
+    :switch_sort => @switch_sort()
+  }
+}
+
 pub fn Round.sort(self) -> Sort { @kind.operation.sort }
 
 // The time as it's shown, with any part of a second dropped.
-pub fn Round.seconds(self) -> Seconds { @time_worked.seconds() }
+pub fn Round.seconds(self) -> Seconds {
+  require @time_worked >= 0s
+  claim result * 1_000_000 <= @time_worked.micros() < (result + 1) * 1_000_000
+
+  @time_worked.seconds()
+}
 
 pub fn Round.shown_setting(self) -> Rule {
   if @replay is some(playing) { playing.shown } else { @setting }

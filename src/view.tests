@@ -730,6 +730,19 @@ test "the averages agree with the times that I was shown" (turns: List<Turn>) {
     }
 }
 
+test "how long I take never changes my marks, my weak spots or the next problem" (
+  turns: List<Turn>,
+) {
+  var timed = Desk((68, 22)), instant = Desk((68, 22))
+  for turn in turns.first_items(6) {
+    marks = timed.finish(turn)
+    instant_marks = instant.finish(Turn { ..turn, working: 0, looking: 0 })
+    expect marks[0].cut_text("Time").0 == instant_marks[0].cut_text("Time").0
+    expect marks[1..] == instant_marks[1..]
+    expect timed.screen() == instant.screen() and timed.app.coach == instant.app.coach
+  }
+}
+
 test "the parts of a second that I wasn't shown don't add up in the average" {
   var desk = Desk(seed: 3)
   desk.press_after(1.9s, "3.38\r\r")
