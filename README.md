@@ -76,6 +76,25 @@ shared with single problems.
   of magnitude and is out by less than five times. So 2.00 for 6.32, from the wrong half of A, loses
   only the reading mark. For 10.5, 49 earns the decimal mark and 4.9 doesn't.
 
+## Times
+
+After a grade, the line with the reading mark ends with how long the problem took, such as
+"Time 0:42". That's minutes and seconds, with any part of a second dropped. No clock shows while you
+answer, and your time never changes your marks, your weak spots or which problem comes next.
+
+The time runs from when the problem appears until your answer is graded, so looking at the marks or
+the replay is free. The clock waits at the question about quitting, while the window is too small,
+and while Ctrl-Z has the program suspended. It keeps running while you correct a refused answer.
+
+On leaving, your averages follow the score:
+
+    Reading 5/6   Decimal 6/6
+    Average time with full marks: single problems 0:42, chains 1:30
+
+Only problems that earned both the full reading mark and the decimal mark count. Each average is the
+mean of the times that you were shown, with any part of a second dropped. A sort with no such
+problem is left out, and if neither has one, so is the line. Times aren't saved between runs.
+
 ## How far it's checked
 
 Proved, for every call that returns:
@@ -102,6 +121,14 @@ Proved, for every call that returns:
   does which is only tested.
 - Asking about quitting, and taking the question away, change nothing else in the session. That no
   key does anything more while it's shown is only tested.
+- A problem's time starts at zero and gains just the time that passes, except that it stands still
+  after the grade, at the question about quitting, and while the problem is out of sight. Reading
+  the clock, and telling when the problem is in sight, are only tested.
+- Time passing changes nothing but the time. Two sessions that differ only in their times give the
+  same answer the same marks, and then have the same weak spots and the same next problem.
+- Each average is the mean, rounded down, of the whole seconds of just that sort's problems with
+  both full marks. A quick answer never makes it worse, nor a slow one better. Writing the times and
+  the averages out is only tested.
 - A number is written out as exactly its value, and rounding goes to the nearest, with halves up.
   Which number goes where on the screen is only tested.
 - Given where two numbers are on the scales, the replay's final setting stays on the rule, and puts
@@ -137,6 +164,9 @@ Only tested:
 - That a problem is of the kind that was chosen, that a chain's answer is from 0.001 to 1000000,
   and that weak spots come up more often.
 - That the longest chain, its answer, the keys and the replay fit in 68 columns and 22 rows.
+- That the printed averages agree with the times on the screen, in generated sessions, and that the
+  time fits beside the longest words about a reading. The wait under Ctrl-Z is tried on the built
+  program.
 - The keys, and that the screen shows the session's own rule, marks and score. Generated runs of keys
   are typed as answers and compared with a plain model, and every ASCII key is tried at the question
   about quitting.
