@@ -97,52 +97,53 @@ problem is left out, and if neither has one, so is the line. Times aren't saved 
 
 ## How far it's checked
 
-Proved, for every call that returns:
-- Any run of digits above zero, with at most one point, is read as its first six significant digits
-  with the point where you put it, and is graded. Anything else is refused, and the answer, the
-  problem, the setting, the scores and the weak spots stay as they were. Which keys go into the
-  answer, and which message is shown, is only tested.
-- The true answer is the exact product, quotient, root or value of the whole chain, cut off after
-  six significant digits, and it counts as exact just if nothing was cut. Every grade in a session
-  compares those two six-digit numbers, for the problem that was set. How a problem is written on
-  the screen is only tested.
-- An answer whose first six digits are within 0.6% of the exact one earns both marks, or within 0.8%
-  for a chain of three numbers and 1.0% for four. One within a factor of two earns the decimal mark,
-  even across a power of ten. An answer with the decimal mark is never out by more than a factor of
-  five, and its first six digits earn reading marks only within the limits above. Those limits are
-  exact if nothing was cut from the true answer, and otherwise up to 0.001% wider on the high side.
-- Moving an answer's point never changes its reading grade, and changes its decimal error place for
-  place.
-- The scores start at zero and move only when an answer is graded. Then they rise by exactly the
-  marks that it earned. Each problem counts once, stays until it's graded, can't be graded again,
-  and has no replay before its grade.
-- A session starts with the sort of problem that it's asked for, and going on keeps that sort.
-  Switching changes nothing before a grade, and brings the other sort after one. Which key or option
-  does which is only tested.
-- Asking about quitting, and taking the question away, change nothing else in the session. That no
-  key does anything more while it's shown is only tested.
-- A problem's time starts at zero and gains just the time that passes, except that it stands still
-  after the grade, at the question about quitting, and while the problem is out of sight. Reading
-  the clock, and telling when the problem is in sight, are only tested.
-- Time passing changes nothing but the time. Two sessions that differ only in their times give the
-  same answer the same marks, and then have the same weak spots and the same next problem.
-- Each average is the mean, rounded down, of the whole seconds of just that sort's problems with
-  both full marks. A quick answer never makes it worse, nor a slow one better. Writing the times and
-  the averages out is only tested.
-- A number is written out as exactly its value, and rounding goes to the nearest, with halves up.
-  Which number goes where on the screen is only tested.
-- Given where two numbers are on the scales, the replay's final setting stays on the rule, and puts
-  the hairline at their sum or difference, give or take the length of a scale. Finding where they
-  are is only tested.
-- In a chain, a multiplication just after a division stays on the rule too. It leaves the slide alone
-  unless the number is past an end of D, and then moves it by just the length of a scale. Putting a
-  chain's moves together is only tested.
-- A grade moves the weights of just the three topics that its problem was chosen for: up for a miss
-  and down for a success, until a fixed limit. No topic's weight is less than an eleventh of the
-  total for its group of three. Drawing problems by those weights is only tested.
+These rules are proved of the code behind the screen. What each key or option does, and what the
+screen shows, are only tested.
 
-Checked as it runs: that the cursor and slide are on the rule, and that no count or exponent
-overflows. The proofs don't rule out a panic, except in working out those settings for the replay.
+- **Your answer.** Any number above zero, in digits with at most one point, is graded. It's read as
+  its first six significant digits, with the point where you put it. Anything else is refused, and
+  your answer, the problem, your setting, the scores and the weak spots stay as they were. Keys that
+  are ignored never reach the answer, so `3.38x10^2` is graded as 3.38102.
+- **The true answer** is the exact product, quotient, root or value of the whole chain, cut off after
+  six significant digits. Every grade compares your six digits with those, for the problem that was
+  set.
+- **Earning marks.** An answer within 0.6% of the exact one earns both marks, or within 0.8% for a
+  chain of three numbers and 1.0% for four. One within 2% earns at least half the reading mark. One
+  within a factor of two earns the decimal mark, even across a power of ten.
+- **Missing marks.** Digits that are past a reading limit miss that mark. If the exact answer has
+  more than six digits, the limit may be up to 0.001% wider, on either side. An answer that's out by
+  more than a factor of five never earns the decimal mark. Between two and five, who earns it is
+  only tested.
+- **The two marks are separate.** Moving your point never changes your reading mark, and changes how
+  far out the point is by just as many places.
+- **The scores** start at zero, and rise only when an answer is graded, by exactly the marks that it
+  earned. A problem stays until it's graded, counts once, and has no replay before its grade.
+- **Single problems or chains.** A session starts with the sort that you ask for, and the next
+  problem is of the same sort. Switching does nothing before a grade, and brings the other sort
+  after one.
+- **The question about quitting** changes nothing else, either when it's asked or when it's taken
+  away.
+- **A problem's time** starts at zero and gains just the time that passes. It stands still after the
+  grade, at the question about quitting, and while the window is too small. Reading the clock,
+  noticing the window's size and the wait under Ctrl-Z are only tested.
+- **Time changes nothing else.** Grading an answer and choosing the next problem give the same marks,
+  weak spots and problem however long you took. That your other keys take no account of the time is
+  only tested.
+- **Each average** is the mean, rounded down, of the whole seconds of just that sort's problems with
+  both full marks. A time below the average never raises it, and one above never lowers it.
+- **A problem's numbers and its answer** are turned into text with no change of value. Where they're
+  rounded, it's to the nearest, with halves up. Writing out percentages and times is only tested.
+- **The replay's arithmetic.** From two places on the scales, the setting that's worked out for a
+  product or quotient stays on the rule. Its hairline is at their sum or difference, give or take
+  the length of a scale. A multiplication just after a division stays on the rule too, and swaps the
+  index only if the number is past an end of D. The rest of the replay is only tested: finding the
+  places, making those settings into moves, and all of a square root.
+- **Weak spots.** A grade changes the weights of only its problem's three topics: up for a miss and
+  down for a success, until a fixed limit. No topic has less than an eleventh of the weight in its
+  group of three. That problems are drawn by those weights is only tested.
+
+The proofs don't rule out a crash, except in the replay's arithmetic. The program checks as it runs
+that the cursor and slide are on the rule, and that no count or exponent overflows.
 
 Only tested:
 - The logarithms. The whole rule's ticks and both views' labels are checked at every width from 68
