@@ -260,6 +260,39 @@ test "so is one with an exponent, a separator, a sign or a further point, even i
   expect desk.screen().contains("Reading 1/1   Decimal 1/1")
 }
 
+test "an answer with a power of ten is shown whole and refused, and can be corrected" {
+  var desk = Desk(seed: 3)
+  desk.press("3.38x10^2\r")
+  expect desk.screen().contains("√11.4 = 3.38x10^2_") and desk.below_question()[2] == refusal
+  expect desk.screen().contains("Reading 0/0   Decimal 0/0")
+  desk.press("{"\x7f".repeat(5)}\r")
+  expect desk.screen().contains("√11.4 = 3.38 ")
+  expect desk.screen().contains("Reading 1/1   Decimal 1/1")
+}
+
+test "any other sign gets an answer refused too, and one outside ASCII shows as ?" {
+  (answer, shown) = each(
+    ("3.38X1", "3.38X1"),
+    ("3.38*100", "3.38*100"),
+    ("27/8", "27/8"),
+    ("3'38", "3'38"),
+    ("3.3;8", "3.3;8"),
+    ("3·38", "3?38"),
+    ("3.38×10²", "3.38?10?"),
+  )
+
+  var desk = Desk(seed: 3)
+  desk.press("{answer}\r")
+  expect desk.screen().contains("√11.4 = {shown}_") and desk.below_question()[2] == refusal
+  expect desk.screen().contains("Reading 0/0   Decimal 0/0")
+}
+
+test "one Backspace erases a character outside ASCII" {
+  var desk = Desk(seed: 3)
+  desk.press("3·38\r\x7f\x7f\x7f.38\r")
+  expect desk.screen().contains("Reading 1/1   Decimal 1/1")
+}
+
 test "other stray keys are ignored" {
   var desk = Desk(seed: 3)
   desk.press("3g.3;8\r")
