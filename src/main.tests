@@ -31,6 +31,16 @@ test "the score is left on the terminal" {
   expect Stdout.out.ends_with("Reading 1/1   Decimal 0/1\n")
 }
 
+test "a character that the terminal doesn't send as UTF-8 gets the answer refused too" {
+  run_as_written()
+  Env.arguments = ["--seed", "3"]
+  latin_1: u8 = each(0xa0, 0xb7, 0xd7, 0xf7)  // A no-break space, ·, × and ÷.
+  Stdin.after(1s, ['3', latin_1, '3', '8', '\r'])
+  Stdin.after(2s, "\x7f\x7f\x7f.38\rqy")
+  expect main() == 0 and Stdout.out.contains("3?38") and Stdout.out.contains("Use only digits")
+  expect Stdout.out.ends_with("Reading 1/1   Decimal 1/1\n{average} single problems 0:02\n")
+}
+
 test "the time goes by the clock, and leaves out a spell in a window that's too small" {
   run_as_written()
   Env.arguments = ["--seed", "3"]

@@ -78,7 +78,7 @@ fn Desk.answer_times(edit self, factor: Str) { @press("{@truth().times(written(f
 
 test "the problem and the answer so far are shown" {
   var desk = Desk()
-  desk.press("1x2.5\x7f7")
+  desk.press("1g2.5\x7f7")
   expect desk.screen().contains("1. {desk.app.round.problem} = 12.7_")
 }
 
@@ -293,9 +293,9 @@ test "one Backspace erases a character outside ASCII" {
   expect desk.screen().contains("Reading 1/1   Decimal 1/1")
 }
 
-test "other stray keys are ignored" {
+test "a stray letter or a space is ignored" {
   var desk = Desk(seed: 3)
-  desk.press("3g.3;8\r")
+  desk.press("3g.3 8\r")
   expect desk.screen().contains("√11.4 = 3.38 ")
   expect desk.screen().contains("Reading 1/1   Decimal 1/1")
 }
@@ -306,38 +306,45 @@ test "zero alone still asks for a number" {
   expect desk.below_question()[2] == "Type your answer first, as a number above zero."
 }
 
-test "whatever can be part of a written number goes into the answer, and no other key does" {
+const never_typed = " abcdfghijklmnopqrstuvwyzABCDFGHIJKLMNOPQRSTUVWYZ"
+
+test "every printable ASCII key goes into the answer, but the space and most letters" {
   for code in 32..127 {
     key = "{Char(u8(code))}"
     var desk = Desk()
     desk.press("1.5{key}")
-    expect desk.app.round.typed == if "0123456789.,eE+-".contains(key) { "1.5{key}" } else { "1.5" }
+    expect desk.app.round.typed == if never_typed.contains(key) { "1.5" } else { "1.5{key}" }
   }
 }
 
-type Stroke = digit(Digit) | zero | point | symbol(Symbol) | backspace | enter
-type Digit = Int where 1 <= it <= 9
+type Stroke =
+  | digit(Digit)
+  | zero
+  | point
+  | ascii(TypedAscii)
+  | beyond_ascii(BeyondAscii)
+  | backspace
+  | enter
 
-table Symbol | key: Str {
-  comma      | ","
-  e          | "e"
-  capital_e  | "E"
-  plus       | "+"
-  minus      | "-"
-}
+type Digit = Int where 1 <= it <= 9
+type TypedAscii = u8 where 32 <= it < 127 and not never_typed.bytes.has(it)
+
+// The codes from 128 to 159 are control characters.
+type BeyondAscii = u32 where 160 <= it <= 0x10ffff and Char.of(it) is not none
 
 table key_for(stroke: Stroke) -> Text {
-  :digit(digit)   => "{digit}"
-  :zero           => "0"
-  :point          => "."
-  :symbol(symbol) => symbol.key
-  :backspace      => "\x7f"
-  :enter          => "\r"
+  :digit(digit)       => "{digit}"
+  :zero               => "0"
+  :point              => "."
+  :ascii(code)        => "{Char(code)}"
+  :beyond_ascii(code) => "{Char.of(code) else panic("{code} isn't a character")}"
+  :backspace          => "\x7f"
+  :enter              => "\r"
 }
 
 // What Enter should say of an answer, or none if it should be graded.
 fn complaint_about(answer: Str) -> Text? {
-  if answer.count(".") > 1 or Symbol.all.any(symbol => answer.contains(symbol.key)) {
+  if answer.count(".") > 1 or not answer.trim_chars(ascii_set("0123456789.")).is_empty() {
     return refusal
   }
 
@@ -367,6 +374,7 @@ test "I'm graded on the number that I typed, or told why not at no cost" (stroke
         return
       }
       :backspace => if answer.pop() is not none { said = weak_spots }
+      :beyond_ascii(_) => (answer, said) = (answer + "?", weak_spots)
       else => (answer, said) = (answer + key_for(stroke), weak_spots)
     }
 
