@@ -46,6 +46,7 @@
 - A problem can't be skipped or replayed until it's answered. A blank or zero answer isn't graded.
 - An answer may be any length, and its first six significant digits are graded. Pasted text is
   ignored.
+- Bytes that aren't UTF-8, as a Latin-1 terminal sends for `·`, go into the answer as `?`.
 - The message for a refused answer, even a blank or zero one, goes at the next change to the answer.
   An answer such as `0,0` gets the one about digits and the point.
 - An answer of up to six digits that's right at a limit earns its mark. One that's past it misses

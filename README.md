@@ -32,9 +32,13 @@ but switches between single problems and chains. To quit, press `q` and then `y`
 after `q` only takes the question away. Ctrl-C quits at once.
 
 An answer can have only digits and one decimal point. A comma is the point for some people and marks
-thousands for others, so the program doesn't guess. If you type a comma, `e`, `E`, `+`, `-` or a
-further point, Enter refuses the answer at no cost, and leaves it for you to correct with Backspace.
-Other stray keys are ignored.
+thousands for others, so the program doesn't guess. If the answer has anything else, as `3,38` and
+`3.38x10^2` do, Enter refuses it at no cost, and leaves it for you to correct with Backspace. A
+character outside ASCII shows as `?`.
+
+The space and the letters a to z, in either case, never reach the answer, except for `e`, `E`, `x`
+and `X`. Nor does pasted text, or a key that prints nothing, such as Tab or one with Ctrl or Alt.
+Every other character goes in.
 
 To try it, run `tmp/main --seed 3`, which begins with √11.4. Press `L` ten times, `l` five times and
 `k` seven times to put the hairline over 11.4 on A. Read D, type `3.38` and press Enter.
@@ -102,8 +106,8 @@ screen shows, are only tested.
 
 - **Your answer.** Any number above zero, in digits with at most one point, is graded. It's read as
   its first six significant digits, with the point where you put it. Anything else is refused, and
-  your answer, the problem, your setting, the scores and the weak spots stay as they were. Keys that
-  are ignored never reach the answer, so `3.38x10^2` is graded as 3.38102.
+  your answer, the problem, your setting, the scores and the weak spots stay as they were. Which
+  keys reach the answer is only tested.
 - **The true answer** is the exact product, quotient, root or value of the whole chain, cut off after
   six significant digits. Every grade compares your six digits with those, for the problem that was
   set.

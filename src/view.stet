@@ -1,6 +1,6 @@
 // What the screen shows, and what each key does.
 import extra/term_ui as ui
-import extra/tui { Key, Mods, Run, Style }
+import extra/tui { Event, Key, Mods, Run, Style }
 import ./advice
 import ./app { App, Verdict }
 import ./drawing
@@ -215,15 +215,32 @@ fn movement_keys(edit app: App) {
 }
 
 fn answer_keys(edit app: App) {
-  // Some of these get the answer refused. To ignore them would turn 3,38 into 338.
-  for char in "0123456789.,eE+-".chars {
-    if ui.is_pressed(:char(char)) { app.type_char(char) }
-  }
+  ui.on_event(event => {
+    char = typed_char(event) else return false
+    app.type_char(char)
+    true
+  })
 
   // Some terminals send Backspace as Ctrl-H.
   if ui.is_pressed(:backspace) or ui.is_pressed(:char('h'), mods: :ctrl) { app.erase_char() }
   if ui.is_pressed(:enter) { app.submit() }
   key_menu([("0-9 .", "type"), ("Enter", "check")])
+}
+
+// What an event adds to the answer. Most characters get it refused, since to drop them would turn
+// 3,38 into 338. The e and the x are those of 3e2 and 3x10^2.
+fn typed_char(event: Event) -> Char? {
+  match event {
+    :key(:char(char), :plain) => match char.lower_ascii() {
+      'e' | 'x' => char
+      ' ' | 'a'..='z' => none
+      '!'..='~' => char
+      else => '?'
+    }
+    // This is a character outside ASCII, from a terminal that doesn't send UTF-8.
+    :unknown(bytes) if bytes.utf8() is none and not bytes.starts_with("\x1b") => '?'
+    else => none
+  }
 }
 
 fn review_keys(edit app: App) {
