@@ -575,6 +575,19 @@ test "q asks before quitting, at every stage and on the smallest screen, and y o
   expect desk.session.has_quit()
 }
 
+test "an answer that's typed after a stray q isn't graded, and the question stays" {
+  var desk = Desk(seed: 3)
+  before = desk.screen()
+  for keys in ["q3.38\r", "q", "L", "\x7f", "\n"] {
+    desk.press(keys)
+    expect "{desk.app.score}" == "Reading 0/0   Decimal 0/0"
+    expect desk.screen().contains(asks_to_quit) and desk.screen().contains("√11.4 = _")
+  }
+
+  desk.press(each("n", "N", "\x1b"))
+  expect desk.screen() == before
+}
+
 test "any other key only takes the question away" {
   set_time_limit(120s)
   var desk = Desk(seed: 3, sort: each(Sort.all))
