@@ -588,21 +588,44 @@ test "an answer that's typed after a stray q isn't graded, and the question stay
   expect desk.screen() == before
 }
 
-test "any other key only takes the question away" {
+// Every ASCII code but y, Y, n, N, Esc and Ctrl-C, and then an arrow, Shift with one, F1, Alt-y,
+// Alt-n and é.
+const other_keys = List
+    .filled_by(128, code => "{Char(u8(code))}")
+    .filter(key => not "yYnN\x1b\x03".contains(key))
+  + ["\x1b[C", "\x1b[1;2C", "\x1bOP", "\x1by", "\x1bn", "é"]
+
+// Presses q, then each of `keys`, which have to change nothing, and then goes on.
+fn Desk.expect_question_to_outlast(edit self, keys: [Text], going_on: Str) {
+  (round, runs) = (copy @app.round, @frame().runs())
+  @press("q")
+  asking = @frame().runs()
+  expect @screen().contains(asks_to_quit)
+  for key in keys {
+    @press(key)
+    expect @frame().runs() == asking
+  }
+
+  @press(going_on)
+  expect @app.round == round and @frame().runs() == runs and not @session.has_quit()
+}
+
+test "n, N or Esc only takes the question away, and no other key does" {
   set_time_limit(120s)
   var desk = Desk(seed: 3, sort: each(Sort.all))
   desk.press(each(stages))
   desk.wait(50)
-  (round, runs) = (copy desk.app.round, desk.frame().runs())
+  for going_on in ["n", "N", "\x1b"] { desk.expect_question_to_outlast(other_keys, going_on) }
+}
 
-  // Every ASCII code but y, Y and Ctrl-C, and then an arrow, Shift with one, F1, Alt-y and é.
-  codes = List.filled_by(128, code => "{Char(u8(code))}").filter(key => not "yY\x03".contains(key))
-  for key in codes + ["\x1b[C", "\x1b[1;2C", "\x1bOP", "\x1by", "é"] {
-    desk.press("q")
-    expect desk.screen().contains(asks_to_quit)
-    desk.press(key)
-    expect desk.app.round == round and desk.frame().runs() == runs and not desk.session.has_quit()
-  }
+test "whatever I press at the question, going on leaves everything as it was" (
+  stage: u8,
+  choices: List<u8>,
+) {
+  var desk = Desk(seed: 3)
+  desk.press(stages[stage % stages.size])
+  keys = choices.first_items(10).map(choice => copy other_keys[choice % other_keys.size])
+  desk.expect_question_to_outlast(keys, "n")
 }
 
 test "the keys work again after the question, even if they arrive together" {

@@ -24,26 +24,30 @@ def act_as_shell():
         os.waitpid(job, 0)
     os._exit(0)
 
-def wait_for(pattern):
+def wait_for(terminal, pattern):
     output = b""
     while not (found := re.search(pattern, output, re.DOTALL)):
         output += os.read(terminal, 65536)
     return found
 
-signal.alarm(60)
-started = time.monotonic()
-shell, terminal = pty.fork()
-if shell == 0:
-    act_as_shell()
+def check(keys_before, shown_on_return, keys_after):
+    started = time.monotonic()
+    shell, terminal = pty.fork()
+    if shell == 0:
+        act_as_shell()
 
-wait_for(b"magnified")
-time.sleep(1.2)
-os.write(terminal, b"\x1a")
-wait_for(b"resuming.*magnified")
-os.write(terminal, b"3.38\r")
-shown = int(wait_for(rb"Time 0:(\d\d)")[1])
-at_work = time.monotonic() - started - PAUSE
-os.write(terminal, b"qy")
-wait_for(b"Average time with full marks: single problems 0:%02d" % shown)
-os.waitpid(shell, 0)
-assert 1 <= shown <= at_work, f"it showed {shown} s for {at_work:.1f} s of work"
+    wait_for(terminal, b"magnified")
+    time.sleep(1.2)
+    os.write(terminal, keys_before + b"\x1a")
+    wait_for(terminal, b"resuming.*" + shown_on_return)
+    os.write(terminal, keys_after + b"3.38\r")
+    shown = int(wait_for(terminal, rb"Time 0:(\d\d)")[1])
+    at_work = time.monotonic() - started - PAUSE
+    os.write(terminal, b"qy")
+    wait_for(terminal, b"Average time with full marks: single problems 0:%02d" % shown)
+    os.waitpid(shell, 0)
+    assert 1 <= shown <= at_work, f"it showed {shown} s for {at_work:.1f} s of work"
+
+signal.alarm(60)
+check(b"", b"magnified", b"")
+check(b"q", b"Quit", b"n")  # It suspends at the question about quitting too, which stays.
