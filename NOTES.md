@@ -1,10 +1,5 @@
 # Notes
 
-## Open questions about the spec
-- Should the question about quitting stop a problem's clock? The ticket on times names no pause, but
-  by rule 10 a question that I decline costs me nothing, so its time is left out. The problem stays
-  in sight meanwhile, so thinking at the question isn't timed.
-
 ## Rules that must always hold
 1. Every tick sits where its logarithm puts it, to the nearest column. Each label is on its own
    tick, and the hairline hides neither. I can see the hairline, even with only 16 colors.
@@ -20,7 +15,7 @@
    describe, I'm blamed for the setting only if the hairline was off the answer, and I'm told to
    count the ticks again only if I misread them.
 10. A refused answer, or a question about quitting that I decline, costs me nothing and changes
-    nothing.
+    nothing. Whatever I press at that question, going on leaves everything as it was before `q`.
 11. If I set each number of a chain within one magnified column of the nearest, and read D truly, I
     earn the full reading mark.
 12. A chain's replay never has me read or set a partial result.
@@ -64,8 +59,8 @@
   typed answer of over eight characters may scroll, until a problem's number has five digits. Then
   the very longest chains leave room for only seven.
 - `q` asks before quitting, in place of the list of keys. `y` or `Y` quits, and Ctrl-C does at any
-  time. Any other key only takes the question away. Pasted text doesn't answer it, and a replay's
-  move waits while it's shown.
+  time. Only `n`, `N` or Esc takes the question away, and pasted text doesn't answer it. While it's
+  shown, the problem stays in sight, and a replay's move waits.
 - In a window that's too small, the only key is `q`, which quits at once. The session waits until
   there's room, and so does a question about quitting.
 - A seed gives the same problems again only for the same grades, since those steer the choice.

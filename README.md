@@ -28,8 +28,9 @@ is a magnified view of what's under the hairline, divided like a ten-inch rule. 
 
 Type the answer with its decimal point, and press Enter. Then `r` replays the proper setting, one
 move for each press, and Esc goes back to your own. Enter brings the next problem, and `c` does too,
-but switches between single problems and chains. To quit, press `q` and then `y`. Any other key
-after `q` only takes the question away. Ctrl-C quits at once.
+but switches between single problems and chains. To quit, press `q` and then `y`. To go on instead,
+press `n` or Esc. Any other key changes nothing, and the question stays. Ctrl-C quits at once, and
+Ctrl-Z suspends.
 
 An answer can have only digits and one decimal point. A comma is the point for some people and marks
 thousands for others, so the program doesn't guess. If the answer has anything else, as `3,38` and
@@ -173,5 +174,5 @@ Only tested:
   time fits beside the longest words about a reading. The wait under Ctrl-Z is tried on the built
   program.
 - The keys, and that the screen shows the session's own rule, marks and score. Generated runs of keys
-  are typed as answers and compared with a plain model, and every ASCII key is tried at the question
-  about quitting.
+  are typed as answers and compared with a plain model. Every ASCII key, and generated runs of them,
+  are tried at the question about quitting.

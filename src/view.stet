@@ -270,19 +270,19 @@ table other_sort(sort: Sort) -> Str {
   :chain  => "single problems"
 }
 
+// No other key is taken here, so the library still quits at Ctrl-C and suspends at Ctrl-Z.
 fn quit_question(edit app: App) {
-  ui.intercept_keys(event => {
+  ui.on_event(event => {
     match event {
       :key(:char('y' | 'Y'), :plain) => ui.quit()
-      :key(:char('c'), :ctrl) => return false  // The library quits at Ctrl-C.
-      :key(_, _) => app.go_on()
+      :key(:char('n' | 'N') | :escape, :plain) => app.go_on()
       else => return false
     }
 
     true
   })
 
-  ui.label("Quit? Press y to quit, or any other key to go on.", style: fair)
+  ui.label("Quit? Press y to quit, or n to go on.", style: fair)
 }
 
 fn key_menu(keys: [(Str, Str)], keys_below: [(Str, Str)] = []) {

@@ -513,7 +513,7 @@ test "c switches between single problems and chains, which share a score and a n
   expect desk.is_on_chain(2) and desk.screen().contains("Reading 1/1   Decimal 1/1")
   desk.answer_times("1")
   graded = desk.screen()
-  desk.press("qc")
+  desk.press("qcn")
   expect desk.screen() == graded
 
   desk.press("\rFLc")
@@ -562,7 +562,7 @@ test "a chain's topic is named only during a chain, and an operation only during
   expect desk.below_question()[2] == "Weak spots: {missed.magnitude.topic}"
 }
 
-const asks_to_quit = "Quit? Press y to quit, or any other key to go on."
+const asks_to_quit = "Quit? Press y to quit, or n to go on."
 
 // The keys that lead to each stage of a problem: answering, refused, graded and replaying.
 const stages = ["L3.3", "L\r", "L3.38\r", "L3.38\rr"]
@@ -588,11 +588,11 @@ test "an answer that's typed after a stray q isn't graded, and the question stay
   expect desk.screen() == before
 }
 
-// Every ASCII code but y, Y, n, N, Esc and Ctrl-C, and then an arrow, Shift with one, F1, Alt-y,
-// Alt-n and é.
+// Every ASCII code but y, Y, n, N, Esc, Ctrl-C and Ctrl-Z, and then an arrow, Shift with one, F1,
+// Alt-y, Alt-n and é. A session with no terminal never resumes, so test/suspend.py tries Ctrl-Z.
 const other_keys = List
     .filled_by(128, code => "{Char(u8(code))}")
-    .filter(key => not "yYnN\x1b\x03".contains(key))
+    .filter(key => not "yYnN\x1b\x03\x1a".contains(key))
   + ["\x1b[C", "\x1b[1;2C", "\x1bOP", "\x1by", "\x1bn", "é"]
 
 // Presses q, then each of `keys`, which have to change nothing, and then goes on.
@@ -630,7 +630,7 @@ test "whatever I press at the question, going on leaves everything as it was" (
 
 test "the keys work again after the question, even if they arrive together" {
   var desk = Desk(seed: 3)
-  desk.press("y3.3q8qqqLq\ry8\r")
+  desk.press("y3.3q8nqqnqLnq\rny8\r")
   expect desk.screen().contains("√11.4 = 3.38 ") and desk.app.round.setting == Rule {}
   expect "{desk.app.score}" == "Reading 1/1   Decimal 1/1" and not desk.session.has_quit()
 }
@@ -639,6 +639,14 @@ test "pasted text doesn't answer the question" {
   var desk = Desk()
   desk.press("q\x1b[200~y\x1b[201~")
   expect desk.screen().contains(asks_to_quit) and not desk.session.has_quit()
+}
+
+test "Esc at the question leaves a replay at its move" {
+  var desk = Desk(seed: 3)
+  desk.press("3.38\rrr")
+  before = desk.screen()
+  desk.press("q\x1b")
+  expect desk.screen() == before and before.contains("Replay, move 2")
 }
 
 test "a move waits for the question, and then glides on" {
@@ -828,7 +836,7 @@ test "the parts of a second that I wasn't shown don't add up in the average" {
 }
 
 test "no keys break the session" (choices: List<u8>) {
-  keys = ["\r", "\r", "r", "r", "7", "0", ".", "\x7f", "\x1b", "A", "F", "H", "L", "q", "c"]
+  keys = ["\r", "\r", "r", "r", "7", "0", ".", "\x7f", "\x1b", "A", "F", "H", "L", "q", "n", "c"]
   var desk = Desk()
   for choice in choices.first_items(60) {
     desk.press(keys[choice % keys.size])
