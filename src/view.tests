@@ -234,6 +234,32 @@ test "Enter moves on to the next problem, and the weak spots are named" {
   expect desk.screen().contains("Weak spots: {missed.operation.topic}, {missed.magnitude.topic}\n")
 }
 
+test "a miss that's put down to the setting doesn't make a part of D a weak spot" {
+  (keys, said, weak_spots) = each(
+    ("lllllkkkkkkk1.068", "Those digits come from the other half of A.", "square roots"),
+    ("3.5", "The hairline wasn't on the answer.", "square roots"),
+    ("35", "The hairline wasn't on the answer.", "square roots, the point in plain numbers"),
+  )
+
+  var desk = Desk(seed: 3)
+  desk.press("{keys}\r")
+  expect desk.below_question()[2] == said
+  desk.press_after(1s, "\r")
+  expect desk.below_question()[2] == "Weak spots: {weak_spots}"
+}
+
+test "miscounting the ticks does, and a wrong setting after that doesn't displace it" {
+  var desk = Desk(seed: 3)
+  desk.press("LLLLLLLLLLlllllkkkkkkk3.5\r")
+  expect desk.below_question()[2] == "The hairline was on the answer, so count the ticks again."
+  desk.press_after(1s, "\r")
+  expect desk.screen().contains("2. √10300 = _")
+  expect desk.below_question()[2] == "Weak spots: square roots, reading 2–4"
+  desk.press_after(1s, "120\r")
+  desk.press_after(1s, "\r")
+  expect desk.below_question()[2] == "Weak spots: square roots, reading 2–4"
+}
+
 test "Enter without an answer asks for one" {
   var desk = Desk()
   desk.press("\r\r")
