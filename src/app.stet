@@ -5,7 +5,7 @@ import ./coach { Coach }
 import ./exact { is_numeral, value_of }
 import ./grade { Grade, Length }
 import ./number { Number }
-import ./problem { Kind, Problem, Sort }
+import ./problem { Kind, Problem, Sort, Zone }
 import ./replay { Replay }
 import ./rule { Part, Rule }
 import ./score { Score }
@@ -71,6 +71,23 @@ pub type App {
         and @times.follows((old self).times, @round.sort(), verdict.grade, @round.seconds())
     } else {
       @score == (old self).score and @coach == (old self).coach and @times == (old self).times
+    }
+  }
+
+  // A part of D gets weaker only when I'm told that I misread it, and stronger only when I earn
+  // the full reading mark in it.
+  claim every method {
+    every zone: Zone {
+      (now, was) = (@coach.weakness_in(zone), (old self).coach.weakness_in(zone))
+      if now != was {
+        zone == @round.kind.zone
+          and @round.verdict is some(verdict)
+          and if now > was {
+            verdict.slip is some(:reading)
+          } else {
+            verdict.grade.reading is :good
+          }
+      }
     }
   }
 

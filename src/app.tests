@@ -1,6 +1,6 @@
 import ./desk { Desk }
 import ./helpers { as_float, chain_of, problems_of_every_kind, topic_of, written }
-import ./problem { Magnitude, Operation, Zone }
+import ./problem { Magnitude, Operation }
 import ./solution
 import ./advice
 

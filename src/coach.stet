@@ -26,6 +26,8 @@ pub type Coach {
 
 pub fn Coach.new() -> Coach { Coach {} }
 
+pub spec fn Coach.weakness_in(self, zone: Zone) -> Int { @zones.weakness[Int(zone)] }
+
 // A reading error counts against the zone, a decimal error against the magnitude, and either
 // against the operation.
 pub spec fn Coach.follows(self, before: Coach, kind: Kind, marks: Grade) -> Bool {
