@@ -22,6 +22,7 @@
 13. Every rule for single problems holds for chains too.
 14. How long I take never changes my marks, my weak spots or which problem comes next.
 15. The averages agree with the times that I was shown.
+16. A part of D gets weaker only when I'm told that I misread it.
 
 ## Other rules that a user would notice
 - Operands have three significant digits. None is a power of ten, and no two in a problem have
@@ -51,8 +52,10 @@
 - After a reading that's less than good, the hairline counts as on the answer if it was within three
   magnified columns of it, or for a chain, one and a half for each number.
 - Each problem has three topics. Anything less than a full reading mark counts against the
-  operation and the part of D (1–2, 2–4 or 4–10). A wrong point counts against the operation and the
-  size of the numbers (plain, large or small), which goes by the first number.
+  operation. It counts against the answer's part of D (1–2, 2–4 or 4–10) only if I'm told to count
+  the ticks again. If the hairline or the other half of A is blamed, no part of D gets weaker or
+  stronger. A wrong point counts against the operation and the size of the numbers (plain, large or
+  small), which goes by the first number.
 - For a chain, "pure chains", "mixed chains" or "index swaps" takes the operation's place. "Weak
   spots" names one of those only during a chain, and an operation only during a single problem.
 - At 68 by 22, the whole chain, the true answer, the keys and every line of the replay fit. Only a

@@ -144,8 +144,10 @@ screen shows, are only tested.
   index only if the number is past an end of D. The rest of the replay is only tested: finding the
   places, making those settings into moves, and all of a square root.
 - **Weak spots.** A grade changes the weights of only its problem's three topics: up for a miss and
-  down for a success, until a fixed limit. No topic has less than an eleventh of the weight in its
-  group of three. That problems are drawn by those weights is only tested.
+  down for a success, until a fixed limit. A part of D gains weight only from a miss that's put down
+  to your reading, and loses it only for a full reading mark. No topic has less than an eleventh of
+  the weight in its group of three. What a miss is put down to, the words for that, and that
+  problems are drawn by those weights are only tested.
 
 The proofs don't rule out a crash, except in the replay's arithmetic. The program checks as it runs
 that the cursor and slide are on the rule, and that no count or exponent overflows.

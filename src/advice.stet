@@ -1,6 +1,6 @@
 // The words that the learner is given before and after answering. Each line fits in 66 columns.
-import ./app { Slip, Verdict }
-import ./grade { Grade, Length }
+import ./app { Verdict }
+import ./grade { Grade, Length, Slip }
 import ./number { Number }
 import ./problem { Problem }
 

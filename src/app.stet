@@ -3,7 +3,7 @@
 import random { Rng }
 import ./coach { Coach }
 import ./exact { is_numeral, value_of }
-import ./grade { Grade, Length }
+import ./grade { Grade, Length, Slip }
 import ./number { Number }
 import ./problem { Kind, Problem, Sort, Zone }
 import ./replay { Replay }
@@ -35,9 +35,6 @@ pub data Round {
 
 pub data Verdict { answer: Number, grade: Grade, slip: Slip? }
 
-// What probably went wrong with the digits.
-pub type Slip = wrong_half | reading | setting
-
 pub type App {
   rng: Rng,
   pub readonly coach: Coach,
@@ -67,7 +64,7 @@ pub type App {
   claim every method {
     if (old self).round.verdict is none and @round.verdict is some(verdict) {
       @score.follows((old self).score, verdict.grade)
-        and @coach.follows((old self).coach, (old self).round.kind, verdict.grade)
+        and @coach.follows((old self).coach, (old self).round.kind, verdict.grade, verdict.slip)
         and @times.follows((old self).times, @round.sort(), verdict.grade, @round.seconds())
     } else {
       @score == (old self).score and @coach == (old self).coach and @times == (old self).times
@@ -188,7 +185,7 @@ pub fn App.submit(edit self) {
   @round.verdict = Verdict { answer, grade: marks, slip }
   @score.add(marks)
   @times.record(@round.sort(), marks, @round.seconds())
-  @coach.record(@round.kind, marks)
+  @coach.record(@round.kind, marks, slip)
 }
 
 pub fn App.next_problem(edit self) {

@@ -254,6 +254,7 @@ test "a learner's weak zone and size of number come up most, and every kind stil
     dealt.push(kind)
 
     var answer = app.round.problem.answer()
+    app.push(:cursor, rule.Scale.d.position_of(answer))
     if kind.zone == weak_zone { answer = answer.times(written("1.3")) }
     if kind.magnitude == weak_size { answer.exponent += 1 }
     app.answer("{answer}")

@@ -1,6 +1,6 @@
 // Tracks the learner's weak spots, and leans the next problem toward them.
 import random { Rng }
-import ./grade { Grade }
+import ./grade { Grade, Slip }
 import ./problem { Kind, Magnitude, Operation, Sort, Zone }
 
 // Every topic has this weight besides its weakness, so the weakest is at most five times as likely
@@ -28,12 +28,18 @@ pub fn Coach.new() -> Coach { Coach {} }
 
 pub spec fn Coach.weakness_in(self, zone: Zone) -> Int { @zones.weakness[Int(zone)] }
 
-// A reading error counts against the zone, a decimal error against the magnitude, and either
-// against the operation.
-pub spec fn Coach.follows(self, before: Coach, kind: Kind, marks: Grade) -> Bool {
+// A decimal error counts against the magnitude, and any error against the operation. Wrong digits
+// count against the zone only if they're put down to the reading.
+pub spec fn Coach.follows(self, before: Coach, kind: Kind, marks: Grade, slip: Slip?) -> Bool {
   (was_read, was_placed) = (marks.reading is :good, marks.places_off == 0)
   sort = Int(kind.operation.sort)
-  @zones.follows(before.zones, Int(kind.zone), was_read)
+  zones_follow = if was_read or slip is some(:reading) {
+    @zones.follows(before.zones, Int(kind.zone), was_read)
+  } else {
+    @zones == before.zones
+  }
+
+  zones_follow
     and @magnitudes.follows(before.magnitudes, Int(kind.magnitude), was_placed)
     and @operations[sort].follows(
       before.operations[sort],
@@ -50,12 +56,14 @@ spec fn Topics.follows(self, before: Topics, slot: Slot, was_right: Bool) -> Boo
     and every other in 0..3 { other == slot or @weakness[other] == before.weakness[other] }
 }
 
-pub fn Coach.record(edit self, kind: Kind, marks: Grade) {
-  claim @follows(old self, kind, marks)
+pub fn Coach.record(edit self, kind: Kind, marks: Grade, slip: Slip?) {
+  claim @follows(old self, kind, marks, slip)
 
   is_misread = marks.reading is not :good
   is_misplaced = not marks.is_decimal_right()
-  @zones.record(Int(kind.zone), is_misread)
+
+  // A wrong setting says nothing of how well the answer's part of D is read.
+  if not is_misread or slip is some(:reading) { @zones.record(Int(kind.zone), is_misread) }
   @magnitudes.record(Int(kind.magnitude), is_misplaced)
   @operations[Int(kind.operation.sort)].record(slot_of(kind.operation), is_misread or is_misplaced)
 }

@@ -5,9 +5,13 @@ const small_root = Kind { operation: :root, zone: :middle, magnitude: :small }
 const plain_product = Kind { operation: :product, zone: :low, magnitude: :plain }
 const large_quotient = Kind { operation: :quotient, zone: :high, magnitude: :large }
 
+// Any wrong digits are put down to the reading.
 fn after(kind: Kind, grades: [Grade]) -> Coach {
   var coach = Coach.new()
-  for marks in grades { coach.record(kind, marks) }
+  for marks in grades {
+    coach.record(kind, marks, if marks.reading is :good { none } else { :reading })
+  }
+
   coach
 }
 
@@ -40,6 +44,14 @@ test "a miss brings back the topics that it's about" {
   expect is_near(shares(after(kind, [misplaced]), kind), [60, 33, 60])
 }
 
+test "a wrong setting makes its part of D neither weaker nor stronger" {
+  kind = Kind { ..small_root, operation: each(Operation.all) }
+  before = after(kind, [misread])
+  var coach = copy before
+  coach.record(kind, misread, each(Slip.setting, Slip.wrong_half))
+  expect coach.zones == before.zones and coach.operations != before.operations
+}
+
 test "weak spots are named" {
   expect after(small_root, [misread]).weak_spots(:single) == ["square roots", "reading 2–4"]
   expect after(small_root, [misplaced]).weak_spots(:single)
@@ -52,7 +64,7 @@ test "weak spots are named" {
 
 test "of two weak spots in a group, the weaker is named" {
   var coach = after(plain_product, [misread])
-  for _ in 0..2 { coach.record(small_root, misread) }
+  for _ in 0..2 { coach.record(small_root, misread, :reading) }
   expect coach.weak_spots(:single) == ["square roots", "reading 2–4"]
 }
 

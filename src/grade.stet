@@ -29,6 +29,9 @@ pub data Grade {
 
 pub fn Grade.is_decimal_right(self) -> Bool { @places_off == 0 }
 
+// What probably went wrong with the digits.
+pub type Slip = wrong_half | reading | setting
+
 // The true answer's first six digits, and whether they're the whole of it.
 pub data Truth { value: Number, is_exact: Bool }
 

@@ -588,6 +588,19 @@ test "a chain's topic is named only during a chain, and an operation only during
   expect desk.below_question()[2] == "Weak spots: {missed.magnitude.topic}"
 }
 
+test "after a chain too, a part of D is named just when I was told to count the ticks again" {
+  var desk = Desk(seed: each(1..=4), sort: :chain)
+  missed = desk.app.round.kind
+  proper = solution.moves(desk.app.round.problem).last() else panic("there's no replay")
+  is_set = each(true, false)
+  if is_set { desk.app.push(:cursor, proper.setting.cursor) }
+  desk.answer_times(each("1.015", "1.3"))
+  expect desk.screen().contains("count the ticks again") == is_set
+  desk.press_after(1s, "\r")
+  expect desk.below_question()[2]
+    == "Weak spots: {missed.operation.topic}{if is_set { ", {missed.zone.topic}" } else { "" }}"
+}
+
 const asks_to_quit = "Quit? Press y to quit, or n to go on."
 
 // The keys that lead to each stage of a problem: answering, refused, graded and replaying.
