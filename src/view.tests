@@ -874,6 +874,25 @@ test "the parts of a second that I wasn't shown don't add up in the average" {
   expect desk.app.times.summary() == "Average time with full marks: single problems 0:01"
 }
 
+test "a doubled Enter leaves my marks showing, until 0.3 seconds after the one that counted" {
+  var desk = Desk(seed: 3)
+  desk.press("3.38\r")
+  marks = desk.screen()
+  for time in [30ms, 260ms] {
+    desk.press_after(time, "\r")
+    expect desk.screen() == marks and marks.contains("✓ Reading")
+  }
+
+  desk.press_after(10ms, "\r")
+  expect desk.screen().contains("2. √10300 = _")
+}
+
+test "after any other key, even one that does nothing, Enter counts at once" {
+  var desk = Desk(seed: 3)
+  desk.press("3.38\r{each("r", "k", "5", " ", "\t", "\x7f", "\x1b[A", "qn")}\r")
+  expect desk.screen().contains("2. √10300 = _")
+}
+
 test "no keys break the session" (choices: List<u8>) {
   keys = ["\r", "\r", "r", "r", "7", "0", ".", "\x7f", "\x1b", "A", "F", "H", "L", "q", "n", "c"]
   var desk = Desk()
