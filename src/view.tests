@@ -893,6 +893,41 @@ test "after any other key, even one that does nothing, Enter counts at once" {
   expect desk.screen().contains("2. √10300 = _")
 }
 
+// One key, and the pause before it. Both are drawn from short lists, so that Enters often meet.
+data Press { pause_choice: u8, key_choice: u8 }
+
+const pauses = [0ms, 30ms, 150ms, 299ms, 300ms, 1s]
+const pressed_keys = ["\r", "\r", "\r", "\r", "7", ",", "\x7f", " ", "r", "c", "q\rn"]
+
+fn Press.pause(self) -> Duration { pauses[@pause_choice % pauses.size] }
+
+fn Press.key(self) -> Text { pressed_keys[@key_choice % pressed_keys.size] }
+
+test "an Enter that comes too soon changes nothing, and every other key does its job" (
+  stage: u8,
+  presses: List<Press>,
+) {
+  // The calm learner presses only the keys that should count, and waits a second before each.
+  var hasty = Desk(seed: 3), calm = Desk(seed: 3), since_enter: Duration? = none
+  start = "{stages[stage % stages.size]} "
+  hasty.press(start)
+  calm.press(start)
+  for press in presses.first_items(20) {
+    hasty.press_after(press.pause(), press.key())
+    since_enter = since_enter.map(time => time + press.pause())
+    is_enter = press.key() == "\r"
+    if not (is_enter and since_enter is some(time) and time < 0.3s) {
+      calm.press_after(1s, press.key())
+      since_enter = if is_enter { 0s } else { none }
+    }
+
+    (round, expected) = (hasty.app.round, calm.app.round)
+    expect hasty.app.round_number == calm.app.round_number and hasty.app.score == calm.app.score
+    expect round.typed == expected.typed and round.was_refused == expected.was_refused
+    expect round.verdict == expected.verdict and round.replay?.at == expected.replay?.at
+  }
+}
+
 test "no keys break the session" (choices: List<u8>) {
   keys = ["\r", "\r", "r", "r", "7", "0", ".", "\x7f", "\x1b", "A", "F", "H", "L", "q", "n", "c"]
   var desk = Desk()
