@@ -64,6 +64,8 @@
 - `q` asks before quitting, in place of the list of keys. `y` or `Y` quits, and Ctrl-C does at any
   time. Only `n`, `N` or Esc takes the question away, and pasted text doesn't answer it. While it's
   shown, the problem stays in sight, and a replay's move waits.
+- Any key between two Enters lets the second count at once, even one that does nothing, or a `q`
+  that I decline. Pasted text and the mouse aren't keys.
 - In a window that's too small, the only key is `q`, which quits at once. The session waits until
   there's room, and so does a question about quitting.
 - A seed gives the same problems again only for the same grades, since those steer the choice.

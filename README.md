@@ -32,6 +32,9 @@ but switches between single problems and chains. To quit, press `q` and then `y`
 press `n` or Esc. Any other key changes nothing, and the question stays. Ctrl-C quits at once, and
 Ctrl-Z suspends.
 
+So that a doubled Enter can't take your marks away unseen, an Enter is ignored if it comes less than
+0.3 seconds after the last one that counted, with no other key between them.
+
 An answer can have only digits and one decimal point. A comma is the point for some people and marks
 thousands for others, so the program doesn't guess. If the answer has anything else, as `3,38` and
 `3.38x10^2` do, Enter refuses it at no cost, and leaves it for you to correct with Backspace. A
@@ -128,12 +131,15 @@ screen shows, are only tested.
   after one.
 - **The question about quitting** changes nothing else, either when it's asked or when it's taken
   away.
+- **An Enter** counts unless it's less than 0.3 seconds after the one that was last noted as
+  counting. Noting another key clears that. That the screen notes every key, and acts only on an
+  Enter that counts, is only tested.
 - **A problem's time** starts at zero and gains just the time that passes. It stands still after the
   grade, at the question about quitting, and while the window is too small. Reading the clock,
   noticing the window's size and the wait under Ctrl-Z are only tested.
 - **Time changes nothing else.** Grading an answer and choosing the next problem give the same marks,
-  weak spots and problem however long you took. That your other keys take no account of the time is
-  only tested.
+  weak spots and problem however long you took. That your keys take no account of the time, apart
+  from a doubled Enter, is only tested.
 - **Each average** is the mean, rounded down, of the whole seconds of just that sort's problems with
   both full marks. A time below the average never raises it, and one above never lowers it.
 - **A problem's numbers and its answer** are turned into text with no change of value. Where they're

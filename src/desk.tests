@@ -24,3 +24,11 @@ pub fn Desk.press(edit self, keys: Str) {
   @session.send_keys(keys)
   _ = @screen()
 }
+
+pub fn Desk.press_after(edit self, time: Duration, keys: Str) {
+  @session.advance(time)
+  @press(keys)
+}
+
+// Looks at the marks for a second, so that the Enter for the next problem counts.
+pub fn Desk.move_on(edit self) { @press_after(1s, "\r") }

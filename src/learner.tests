@@ -183,7 +183,7 @@ test "a careful reading of the screen earns full marks" {
   for _ in 0..40 {
     solve(edit desk)
     expect desk.screen().contains("✓ Reading") and desk.screen().contains("✓ Decimal")
-    desk.press("\r")
+    desk.move_on()
   }
 
   expect desk.screen().contains("Reading 40/40   Decimal 40/40")

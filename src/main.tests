@@ -89,7 +89,8 @@ test "an answer without full marks has a time, but brings no average" {
 test "Ctrl-C prints the average too, without the problem that I was working on" {
   run_as_written()
   Env.arguments = ["--chains", "--seed", "1"]
-  Stdin.after(30.5s, "293\r\r")
+  Stdin.after(30.5s, "293\r")
+  Stdin.after(31.5s, "\r")
   Stdin.after(50.5s, "\x03")
   expect main() == 130 and Stdout.out.contains("959 × 7.61 ÷ 24.9")
   expect Stdout.out.ends_with("Reading 1/1   Decimal 1/1\n{average} chains 0:30\n")

@@ -66,6 +66,7 @@ pub fn show(edit app: App) {
   ui.with_size((columns, rows) => {
     is_too_small = columns < min_columns or rows < min_rows
     app.keep_time(ui.elapsed(), is_in_sight: not is_too_small)
+    notice_other_keys(edit app)
     if is_too_small {
       ui.text(
         "The rule needs {min_columns} columns and {min_rows} rows. Enlarge the window, or press q."
@@ -203,6 +204,17 @@ fn commentary(playing: Replay) {
   ui.label(move.reason)
 }
 
+// Whether Enter was pressed, and counts.
+fn is_enter_pressed(edit app: App) -> Bool { ui.is_pressed(:enter) and app.press_enter() }
+
+// This sees every key, even one that does nothing, and passes it on.
+fn notice_other_keys(edit app: App) {
+  ui.intercept_keys(event => {
+    if event is :key(_, _) and event is not :key(:enter, :plain) { app.press_other_key() }
+    false
+  })
+}
+
 fn movement_keys(edit app: App) {
   for nudge in nudges {
     if ui.is_pressed(nudge.key, mods: nudge.mods) { app.push(nudge.part, nudge.steps) }
@@ -223,7 +235,7 @@ fn answer_keys(edit app: App) {
 
   // Some terminals send Backspace as Ctrl-H.
   if ui.is_pressed(:backspace) or ui.is_pressed(:char('h'), mods: :ctrl) { app.erase_char() }
-  if ui.is_pressed(:enter) { app.submit() }
+  if is_enter_pressed(edit app) { app.submit() }
   key_menu([("0-9 .", "type"), ("Enter", "check")])
 }
 
@@ -244,7 +256,7 @@ fn typed_char(event: Event) -> Char? {
 }
 
 fn review_keys(edit app: App) {
-  if ui.is_pressed(:enter) { app.next_problem() }
+  if is_enter_pressed(edit app) { app.next_problem() }
   if ui.is_pressed(:char('r')) { app.step_replay() }
   if ui.is_pressed(:char('c')) { app.switch_sort() }
   key_menu([("r", "replay"), ("Enter", "next")], [("c", other_sort(app.round.sort()))])
@@ -254,7 +266,7 @@ fn replay_keys(edit app: App, playing: Replay) {
   if playing.is_gliding() and ui.every("glide", frame_time) { app.animate() }
   if ui.is_pressed(:char('r')) { app.step_replay() }
   if ui.is_pressed(:escape) { app.stop_replay() }
-  if ui.is_pressed(:enter) { app.next_problem() }
+  if is_enter_pressed(edit app) { app.next_problem() }
   if ui.is_pressed(:char('c')) { app.switch_sort() }
   keys = [
     ("r", if playing.is_at_last_move() { "finish" } else { "next move" }),

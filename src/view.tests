@@ -158,7 +158,11 @@ test "an error that's just past a limit isn't shown as the limit" {
 // Goes on through the problems until one has this sign.
 fn Desk.working_on(sign: Str) -> Desk {
   var desk = Desk()
-  while not "{desk.app.round.problem}".contains(sign) { desk.press("1\r\r") }
+  while not "{desk.app.round.problem}".contains(sign) {
+    desk.press("1\r")
+    desk.move_on()
+  }
+
   desk
 }
 
@@ -228,7 +232,7 @@ test "Enter moves on to the next problem, and the weak spots are named" {
   var desk = Desk()
   missed = desk.app.round.kind
   desk.answer_times("10")
-  desk.press("\r")
+  desk.move_on()
   expect desk.screen().contains("2. {desk.app.round.problem} = _")
   expect desk.screen().contains("Reading 1/1   Decimal 0/1")
   expect desk.screen().contains("Weak spots: {missed.operation.topic}, {missed.magnitude.topic}\n")
@@ -262,7 +266,7 @@ test "miscounting the ticks does, and a wrong setting after that doesn't displac
 
 test "Enter without an answer asks for one" {
   var desk = Desk()
-  desk.press("\r\r")
+  for _ in 0..2 { desk.press_after(1s, "\r") }
   expect desk.screen().contains("Type your answer first")
 }
 
@@ -385,13 +389,14 @@ test "I'm graded on the number that I typed, or told why not at no cost" (stroke
   // A miss comes first, so that there's a score and some weak spots to lose.
   var desk = Desk()
   desk.answer_times("13")
-  desk.press("\rFL")
+  desk.move_on()
+  desk.press("FL")
   before = copy desk.app
   weak_spots = copy desk.below_question()[2]
 
   var answer = "", said = copy weak_spots
   for stroke in strokes.first_items(30) {
-    desk.press(key_for(stroke))
+    desk.press_after(1s, key_for(stroke))
     match stroke {
       :enter => said = complaint_about(answer) else {
         verdict = desk.app.round.verdict else panic("{answer} wasn't graded")
@@ -414,7 +419,7 @@ test "I'm graded on the number that I typed, or told why not at no cost" (stroke
 
 test "keys that arrive together go to the right problem" {
   var desk = Desk()
-  desk.press("1\r5\r2\r\r3")
+  desk.press("1\r5\r2\r6\r3")
   expect desk.app.score.answered == 2 and desk.app.round.typed == "3"
 }
 
@@ -552,7 +557,8 @@ test "c switches between single problems and chains, which share a score and a n
 
 test "without c, a seed's problems are as they were before chains" {
   var desk = Desk(seed: 3)
-  desk.press("3.38\r\r")
+  desk.press("3.38\r")
+  desk.move_on()
   expect desk.screen().contains("2. √10300 = _")
 }
 
@@ -580,7 +586,7 @@ test "a chain's topic is named only during a chain, and an operation only during
   var desk = Desk(sort: each(Sort.all))
   missed = desk.app.round.kind
   desk.answer_times("10")
-  desk.press("\r")
+  desk.move_on()
   expect desk.below_question()[2]
     == "Weak spots: {missed.operation.topic}, {missed.magnitude.topic}"
   desk.answer_times("1")
@@ -722,11 +728,6 @@ test "the question is still there when there's room again" {
   expect desk.screen().contains(asks_to_quit)
 }
 
-fn Desk.press_after(edit self, time: Duration, keys: Str) {
-  @session.advance(time)
-  @press(keys)
-}
-
 fn Desk.shows_time(edit self, time: Str) -> Bool { @below_question()[0].ends_with(" Time {time}") }
 
 test "the reading's line ends with the time, which stays as it was, even after a replay" {
@@ -759,7 +760,11 @@ test "any part of a second is dropped from the time, whatever the marks" {
 
 test "no clock shows while I'm answering" {
   var desk = Desk(sort: each(Sort.all))
-  desk.press(each("", "1\r\r"))
+  if each(false, true) {
+    desk.press("1\r")
+    desk.move_on()
+  }
+
   before = desk.screen()
   desk.press_after(90s, "")
   expect desk.screen() == before and not before.contains("Time")
@@ -823,7 +828,9 @@ fn Desk.finish(edit self, turn: Turn) -> List<Text> {
   })
 
   marks = @below_question()
-  @press_after(turn.looking * 1ms, if turn.is_switched { "c" } else { "\r" })
+
+  // After the space, Enter counts however short the look was.
+  @press_after(turn.looking * 1ms, if turn.is_switched { "c" } else { " \r" })
   marks
 }
 
@@ -869,7 +876,8 @@ test "how long I take never changes my marks, my weak spots or the next problem"
 
 test "the parts of a second that I wasn't shown don't add up in the average" {
   var desk = Desk(seed: 3)
-  desk.press_after(1.9s, "3.38\r\r")
+  desk.press_after(1.9s, "3.38\r")
+  desk.move_on()
   desk.press_after(2.9s, "101.5\r")
   expect desk.app.times.summary() == "Average time with full marks: single problems 0:01"
 }
