@@ -901,6 +901,22 @@ test "after any other key, even one that does nothing, Enter counts at once" {
   expect desk.screen().contains("2. √10300 = _")
 }
 
+test "a line feed, which is the number pad's Enter in tmux, grades an answer and moves on" {
+  var desk = Desk(seed: 3)
+  desk.press("3.38{each("\n", "\r")}")
+  expect desk.screen().contains("Reading 1/1   Decimal 1/1")
+  desk.press_after(1s, each("\n", "r\n"))
+  expect desk.screen().contains("2. √10300 = _")
+}
+
+test "a carriage return with a line feed right behind it is one press" {
+  var desk = Desk(seed: 3)
+  desk.press("3.38\r\n")
+  expect desk.screen().contains("1. √11.4 = 3.38 ") and desk.screen().contains("✓ Reading")
+  desk.press_after(1s, "\r\n")
+  expect desk.screen().contains("2. √10300 = _") and not desk.screen().contains("Type your answer")
+}
+
 // One key, and the pause before it. Both are drawn from short lists, so that Enters often meet.
 data Press { pause_choice: u8, key_choice: u8 }
 
