@@ -921,17 +921,18 @@ test "a carriage return with a line feed right behind it is one press" {
 data Press { pause_choice: u8, key_choice: u8 }
 
 const pauses = [0ms, 30ms, 150ms, 299ms, 300ms, 1s]
-const pressed_keys = ["\r", "\r", "\r", "\r", "7", ",", "\x7f", " ", "r", "c", "q\rn"]
+const pressed_keys = ["\r", "\r", "\r", "\n", "\n", "7", ",", "\x7f", " ", "r", "c", "q\rn"]
 
 fn Press.pause(self) -> Duration { pauses[@pause_choice % pauses.size] }
 
 fn Press.key(self) -> Text { pressed_keys[@key_choice % pressed_keys.size] }
 
-test "an Enter that comes too soon changes nothing, and every other key does its job" (
+test "both Enter keys do the same, and are ignored just when they come too soon" (
   stage: u8,
   presses: List<Press>,
 ) {
-  // The calm learner presses only the keys that should count, and waits a second before each.
+  // The calm learner presses only the keys that should count, waits a second before each, and
+  // always uses the main Enter.
   var hasty = Desk(seed: 3), calm = Desk(seed: 3), since_enter: Duration? = none
   start = "{stages[stage % stages.size]} "
   hasty.press(start)
@@ -939,9 +940,10 @@ test "an Enter that comes too soon changes nothing, and every other key does its
   for press in presses.first_items(20) {
     hasty.press_after(press.pause(), press.key())
     since_enter = since_enter.map(time => time + press.pause())
-    is_enter = press.key() == "\r"
+    key = press.key().replace("\n", "\r")
+    is_enter = key == "\r"
     if not (is_enter and since_enter is some(time) and time < 0.3s) {
-      calm.press_after(1s, press.key())
+      calm.press_after(1s, key)
       since_enter = if is_enter { 0s } else { none }
     }
 
