@@ -64,6 +64,8 @@
 - `q` asks before quitting, in place of the list of keys. `y` or `Y` quits, and Ctrl-C does at any
   time. Only `n`, `N` or Esc takes the question away, and pasted text doesn't answer it. While it's
   shown, the problem stays in sight, and a replay's move waits.
+- A line feed is an Enter, and so is Ctrl-J, which sends one. A carriage return with a line feed
+  right behind it is one press.
 - Any key between two Enters lets the second count at once, even one that does nothing, or a `q`
   that I decline. Pasted text and the mouse aren't keys.
 - In a window that's too small, the only key is `q`, which quits at once. The session waits until

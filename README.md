@@ -32,8 +32,9 @@ but switches between single problems and chains. To quit, press `q` and then `y`
 press `n` or Esc. Any other key changes nothing, and the question stays. Ctrl-C quits at once, and
 Ctrl-Z suspends.
 
-So that a doubled Enter can't take your marks away unseen, an Enter is ignored if it comes less than
-0.3 seconds after the last one that counted, with no other key between them.
+The number pad's Enter works as the main one does. So that a doubled Enter can't take your marks
+away unseen, either is ignored if it comes less than 0.3 seconds after the last Enter that counted,
+with no other key between them.
 
 An answer can have only digits and one decimal point. A comma is the point for some people and marks
 thousands for others, so the program doesn't guess. If the answer has anything else, as `3,38` and
@@ -131,9 +132,9 @@ screen shows, are only tested.
   after one.
 - **The question about quitting** changes nothing else, either when it's asked or when it's taken
   away.
-- **An Enter** counts unless it's less than 0.3 seconds after the one that was last noted as
-  counting. Noting another key clears that. That the screen notes every key, and acts only on an
-  Enter that counts, is only tested.
+- **A doubled Enter.** An Enter is ignored just when it's less than 0.3 seconds after the last one
+  that counted, with no other key noticed between them. Noticing the keys, and that nothing acts on
+  an ignored Enter, are only tested.
 - **A problem's time** starts at zero and gains just the time that passes. It stands still after the
   grade, at the question about quitting, and while the window is too small. Reading the clock,
   noticing the window's size and the wait under Ctrl-Z are only tested.
@@ -183,4 +184,5 @@ Only tested:
   program.
 - The keys, and that the screen shows the session's own rule, marks and score. Generated runs of keys
   are typed as answers and compared with a plain model. Every ASCII key, and generated runs of them,
-  are tried at the question about quitting.
+  are tried at the question about quitting. Generated runs with both Enter keys and short pauses
+  are compared with a learner who takes their time.

@@ -204,13 +204,25 @@ fn commentary(playing: Replay) {
   ui.label(move.reason)
 }
 
+// Inside tmux, the number pad's Enter arrives as a line feed, which is Ctrl-J.
+fn is_enter(event: Event) -> Bool { event is :key(:enter, :plain) | :key(:char('j'), :ctrl) }
+
 // Whether Enter was pressed, and counts.
-fn is_enter_pressed(edit app: App) -> Bool { ui.is_pressed(:enter) and app.press_enter() }
+fn is_enter_pressed(edit app: App) -> Bool {
+  var counts = false
+  ui.on_event(event => {
+    if not is_enter(event) { return false }
+    counts = app.press_enter()
+    true
+  })
+
+  counts
+}
 
 // This sees every key, even one that does nothing, and passes it on.
 fn notice_other_keys(edit app: App) {
   ui.intercept_keys(event => {
-    if event is :key(_, _) and event is not :key(:enter, :plain) { app.press_other_key() }
+    if event is :key(_, _) and not is_enter(event) { app.press_other_key() }
     false
   })
 }
