@@ -1,9 +1,19 @@
-// The program on a screen with no terminal, for the tests of the view and of a whole learner.
+// The program on a screen with no terminal, for the tests that press its keys and read its screen.
 import extra/term_ui as ui
 import extra/tui { Frame }
 import ./app { App }
+import ./drawing
+import ./helpers { written }
+import ./number { Number }
 import ./problem { Sort }
+import ./rule { Rule }
 import ./view
+
+const frame_time = 30ms
+const max_lens_columns = 111
+
+// The keys that lead to each stage of a problem: answering, refused, graded and replaying.
+pub const stages = ["L3.3", "L\r", "L3.38\r", "L3.38\rr"]
 
 pub data Desk { app: App, session: ui.Session }
 
@@ -13,12 +23,16 @@ pub fn Desk.new(size: (Int, Int) = (80, 24), seed: Int = 1, sort: Sort = :single
   desk
 }
 
-pub fn Desk.frame(edit self) -> Frame {
-  edit app = @app
-  @session.render((edit provider) => with ui.View = edit provider { view.show(edit app) })
-}
+// Goes on through the problems until one has this sign.
+pub fn Desk.working_on(sign: Str) -> Desk {
+  var desk = Desk()
+  while not "{desk.app.round.problem}".contains(sign) {
+    desk.press("1\r")
+    desk.move_on()
+  }
 
-pub fn Desk.screen(edit self) -> Text { @frame().text() }
+  desk
+}
 
 pub fn Desk.press(edit self, keys: Str) {
   @session.send_keys(keys)
@@ -30,5 +44,45 @@ pub fn Desk.press_after(edit self, time: Duration, keys: Str) {
   @press(keys)
 }
 
-// Looks at the marks for a second, so that the Enter for the next problem counts.
+// Presses Enter for the next problem, after a second's pause so that it counts.
 pub fn Desk.move_on(edit self) { @press_after(1s, "\r") }
+
+pub fn Desk.truth(self) -> Number { @app.round.problem.answer() }
+
+pub fn Desk.answer_times(edit self, factor: Str) { @press("{@truth().times(written(factor))}\r") }
+
+pub fn Desk.wait(edit self, frames: Int) {
+  for _ in 0..frames {
+    @session.advance(frame_time)
+    _ = @screen()
+  }
+}
+
+pub fn Desk.frame(edit self) -> Frame {
+  edit app = @app
+  @session.render((edit provider) => with ui.View = edit provider { view.show(edit app) })
+}
+
+pub fn Desk.screen(edit self) -> Text { @frame().text() }
+
+// The three rows for the method, the grades or the replay.
+pub fn Desk.below_question(edit self) -> List<Text> {
+  screen = @screen()
+  lines = screen.lines()
+  question = lines.find_where(line => line.contains(" = ")) else panic("there's no question")
+  lines[question + 1..question + 4].map(line => "{line.trim()}")
+}
+
+// The drawing's own tests say what these rows should be, so this only looks for them on the screen.
+pub fn Desk.expect_rule(edit self, setting: Rule) {
+  screen = @frame()
+  var whole = Frame.new((screen.columns, drawing.whole_rows))
+  drawing.draw_whole(edit whole, setting)
+  expect screen.text().contains(whole.text())
+
+  margin = max(screen.columns - max_lens_columns, 0) / 2
+  var magnified = Frame.new((screen.columns - 2 * margin, drawing.lens_rows))
+  drawing.draw_lens(edit magnified, setting)
+  rows = magnified.text().lines()[..drawing.lens_rows - 1].map(row => " ".repeat(margin) + row)
+  expect screen.text().contains(rows.join("\n"))
+}

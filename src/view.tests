@@ -1,7 +1,6 @@
-import extra/tui { Color, Frame }
-import ./desk { Desk }
-import ./helpers { as_float, written }
-import ./number { Number }
+import extra/tui { Color }
+import ./desk { Desk, stages }
+import ./helpers { as_float }
 import ./rule { Rule }
 import ./solution
 
@@ -38,20 +37,6 @@ test "pasted text is ignored" {
   expect desk.app.round.typed == "3" and desk.app.round.setting == Rule {}
 }
 
-// The drawing's own tests say what these rows should be, so this only looks for them on the screen.
-fn Desk.expect_rule(edit self, setting: Rule) {
-  screen = @frame()
-  var whole = Frame.new((screen.columns, drawing.whole_rows))
-  drawing.draw_whole(edit whole, setting)
-  expect screen.text().contains(whole.text())
-
-  margin = max(screen.columns - max_lens_columns, 0) / 2
-  var magnified = Frame.new((screen.columns - 2 * margin, drawing.lens_rows))
-  drawing.draw_lens(edit magnified, setting)
-  rows = magnified.text().lines()[..drawing.lens_rows - 1].map(row => " ".repeat(margin) + row)
-  expect screen.text().contains(rows.join("\n"))
-}
-
 test "both views show the learner's setting, and the whole rule fills any width" {
   var desk = Desk(each((68, 22), (81, 24), (151, 40), (400, 100)))
   desk.press("FFfLLLLLk")
@@ -71,10 +56,6 @@ test "a window that's too small says so, and keeps the setting" {
 test "a screen of any size can be drawn" (columns: u8, rows: u8) {
   _ = Desk((Int(columns), Int(rows)))
 }
-
-fn Desk.truth(self) -> Number { @app.round.problem.answer() }
-
-fn Desk.answer_times(edit self, factor: Str) { @press("{@truth().times(written(factor))}\r") }
 
 test "the problem and the answer so far are shown" {
   var desk = Desk()
@@ -155,17 +136,6 @@ test "an error that's just past a limit isn't shown as the limit" {
   expect desk.screen().contains(reading)
 }
 
-// Goes on through the problems until one has this sign.
-fn Desk.working_on(sign: Str) -> Desk {
-  var desk = Desk()
-  while not "{desk.app.round.problem}".contains(sign) {
-    desk.press("1\r")
-    desk.move_on()
-  }
-
-  desk
-}
-
 test "each operation's method is shown until it's answered" {
   (sign, first, second) = each(
     (
@@ -189,14 +159,6 @@ test "each operation's method is shown until it's answered" {
   expect desk.below_question()[..2] == [first, second]
   desk.press("1\r")
   expect not desk.screen().contains(first)
-}
-
-// The three rows for the method, the grades or the replay.
-fn Desk.below_question(edit self) -> List<Text> {
-  screen = @screen()
-  lines = screen.lines()
-  question = lines.find_where(line => line.contains(" = ")) else panic("there's no question")
-  lines[question + 1..question + 4].map(line => "{line.trim()}")
 }
 
 test "what's said of the hairline goes by where it was" {
@@ -248,7 +210,7 @@ test "a miss that's put down to the setting doesn't make a part of D a weak spot
   var desk = Desk(seed: 3)
   desk.press("{keys}\r")
   expect desk.below_question()[2] == said
-  desk.press_after(1s, "\r")
+  desk.move_on()
   expect desk.below_question()[2] == "Weak spots: {weak_spots}"
 }
 
@@ -256,17 +218,17 @@ test "miscounting the ticks does, and a wrong setting after that doesn't displac
   var desk = Desk(seed: 3)
   desk.press("LLLLLLLLLLlllllkkkkkkk3.5\r")
   expect desk.below_question()[2] == "The hairline was on the answer, so count the ticks again."
-  desk.press_after(1s, "\r")
+  desk.move_on()
   expect desk.screen().contains("2. √10300 = _")
   expect desk.below_question()[2] == "Weak spots: square roots, reading 2–4"
   desk.press_after(1s, "120\r")
-  desk.press_after(1s, "\r")
+  desk.move_on()
   expect desk.below_question()[2] == "Weak spots: square roots, reading 2–4"
 }
 
 test "Enter without an answer asks for one" {
   var desk = Desk()
-  for _ in 0..2 { desk.press_after(1s, "\r") }
+  for _ in 0..2 { desk.move_on() }
   expect desk.screen().contains("Type your answer first")
 }
 
@@ -462,13 +424,6 @@ test "nor is any of a chain, its keys or its replay" {
   }
 }
 
-fn Desk.wait(edit self, frames: Int) {
-  for _ in 0..frames {
-    @session.advance(frame_time)
-    _ = @screen()
-  }
-}
-
 test "r replays the proper setting one move at a time, and then returns to the grades" {
   var desk = Desk(sort: each(Sort.all))
   for _ in 0..8 {
@@ -602,15 +557,12 @@ test "after a chain too, a part of D is named just when I was told to count the 
   if is_set { desk.app.push(:cursor, proper.setting.cursor) }
   desk.answer_times(each("1.015", "1.3"))
   expect desk.screen().contains("count the ticks again") == is_set
-  desk.press_after(1s, "\r")
+  desk.move_on()
   expect desk.below_question()[2]
     == "Weak spots: {missed.operation.topic}{if is_set { ", {missed.zone.topic}" } else { "" }}"
 }
 
 const asks_to_quit = "Quit? Press y to quit, or n to go on."
-
-// The keys that lead to each stage of a problem: answering, refused, graded and replaying.
-const stages = ["L3.3", "L\r", "L3.38\r", "L3.38\rr"]
 
 test "q asks before quitting, at every stage and on the smallest screen, and y or Y quits" {
   var desk = Desk((68, 22), seed: 3)
