@@ -15,6 +15,10 @@ const max_lens_columns = 111
 // The keys that lead to each stage of a problem: answering, refused, graded and replaying.
 pub const stages = ["L3.3", "L\r", "L3.38\r", "L3.38\rr"]
 
+// The two ways that an answer is refused.
+pub const asks_for_digits = "Use only digits and one decimal point."
+pub const asks_for_a_number = "Type your answer first, as a number above zero."
+
 pub data Desk { app: App, session: ui.Session }
 
 pub fn Desk.new(size: (Int, Int) = (80, 24), seed: Int = 1, sort: Sort = :single) -> Desk {
@@ -64,6 +68,13 @@ pub fn Desk.frame(edit self) -> Frame {
 }
 
 pub fn Desk.screen(edit self) -> Text { @frame().text() }
+
+// The score as it's shown, to the right of the title.
+pub fn Desk.score(edit self) -> Text {
+  screen = @screen()
+  score = screen.lines()[0].cut_text("Slide Rule Practice").1 else panic("there's no title")
+  score.trim()
+}
 
 // The three rows for the method, the grades or the replay.
 pub fn Desk.below_question(edit self) -> List<Text> {

@@ -186,7 +186,7 @@ test "a careful reading of the screen earns full marks" {
     desk.move_on()
   }
 
-  expect desk.screen().contains("Reading 40/40   Decimal 40/40")
+  expect desk.score() == "Reading 40/40   Decimal 40/40"
 }
 
 test "on the smallest screen, each scale can be read to a column at every step" {

@@ -1,5 +1,5 @@
 import extra/tui { Color }
-import ./desk { Desk, stages }
+import ./desk { Desk, asks_for_a_number, asks_for_digits, stages }
 import ./helpers { as_float }
 import ./rule { Rule }
 import ./solution
@@ -196,7 +196,7 @@ test "Enter moves on to the next problem, and the weak spots are named" {
   desk.answer_times("10")
   desk.move_on()
   expect desk.screen().contains("2. {desk.app.round.problem} = _")
-  expect desk.screen().contains("Reading 1/1   Decimal 0/1")
+  expect desk.score() == "Reading 1/1   Decimal 0/1"
   expect desk.screen().contains("Weak spots: {missed.operation.topic}, {missed.magnitude.topic}\n")
 }
 
@@ -229,37 +229,37 @@ test "miscounting the ticks does, and a wrong setting after that doesn't displac
 test "Enter without an answer asks for one" {
   var desk = Desk()
   for _ in 0..2 { desk.move_on() }
-  expect desk.screen().contains("Type your answer first")
+  expect desk.screen().contains(asks_for_a_number)
 }
-
-const refusal = "Use only digits and one decimal point."
 
 test "an answer with a comma is refused, and can be corrected" {
   var desk = Desk((68, 22), seed: 3)
   desk.press("3,38\r")
-  expect desk.screen().contains("√11.4 = 3,38_") and desk.screen().contains(refusal)
-  expect desk.screen().contains("Reading 0/0   Decimal 0/0")
+  expect desk.screen().contains("√11.4 = 3,38_") and desk.screen().contains(asks_for_digits)
+  expect desk.score() == "Reading 0/0   Decimal 0/0"
   desk.press("\x7f\x7f\x7f.38\r")
-  expect desk.screen().contains("Reading 1/1   Decimal 1/1")
+  expect desk.score() == "Reading 1/1   Decimal 1/1"
 }
 
 test "so is one with an exponent, a separator, a sign or a further point, even if it's zero" {
   answer = each("6.81e4", "6.81E+4", "68,100", "-68100", "68.100.0", "0,0")
   var desk = Desk(seed: 4)
   desk.press("{answer}\r")
-  expect desk.screen().contains("30400 × 2.24 = {answer}_") and desk.below_question()[2] == refusal
+  expect desk.screen().contains("30400 × 2.24 = {answer}_")
+    and desk.below_question()[2] == asks_for_digits
   desk.press("{"\x7f".repeat(answer.size)}68100\r")
-  expect desk.screen().contains("Reading 1/1   Decimal 1/1")
+  expect desk.score() == "Reading 1/1   Decimal 1/1"
 }
 
 test "an answer with a power of ten is shown whole and refused, and can be corrected" {
   var desk = Desk(seed: 3)
   desk.press("3.38x10^2\r")
-  expect desk.screen().contains("√11.4 = 3.38x10^2_") and desk.below_question()[2] == refusal
-  expect desk.screen().contains("Reading 0/0   Decimal 0/0")
+  expect desk.screen().contains("√11.4 = 3.38x10^2_")
+    and desk.below_question()[2] == asks_for_digits
+  expect desk.score() == "Reading 0/0   Decimal 0/0"
   desk.press("{"\x7f".repeat(5)}\r")
   expect desk.screen().contains("√11.4 = 3.38 ")
-  expect desk.screen().contains("Reading 1/1   Decimal 1/1")
+  expect desk.score() == "Reading 1/1   Decimal 1/1"
 }
 
 test "any other sign gets an answer refused too, and one outside ASCII shows as ?" {
@@ -275,27 +275,27 @@ test "any other sign gets an answer refused too, and one outside ASCII shows as 
 
   var desk = Desk(seed: 3)
   desk.press("{answer}\r")
-  expect desk.screen().contains("√11.4 = {shown}_") and desk.below_question()[2] == refusal
-  expect desk.screen().contains("Reading 0/0   Decimal 0/0")
+  expect desk.screen().contains("√11.4 = {shown}_") and desk.below_question()[2] == asks_for_digits
+  expect desk.score() == "Reading 0/0   Decimal 0/0"
 }
 
 test "one Backspace erases a character outside ASCII" {
   var desk = Desk(seed: 3)
   desk.press("3·38\r\x7f\x7f\x7f.38\r")
-  expect desk.screen().contains("Reading 1/1   Decimal 1/1")
+  expect desk.score() == "Reading 1/1   Decimal 1/1"
 }
 
 test "a stray letter or a space is ignored" {
   var desk = Desk(seed: 3)
   desk.press("3g.3 8\r")
   expect desk.screen().contains("√11.4 = 3.38 ")
-  expect desk.screen().contains("Reading 1/1   Decimal 1/1")
+  expect desk.score() == "Reading 1/1   Decimal 1/1"
 }
 
 test "zero alone still asks for a number" {
   var desk = Desk(seed: 3)
   desk.press("0\r")
-  expect desk.below_question()[2] == "Type your answer first, as a number above zero."
+  expect desk.below_question()[2] == asks_for_a_number
 }
 
 const never_typed = " abcdfghijklmnopqrstuvwyzABCDFGHIJKLMNOPQRSTUVWYZ"
@@ -337,12 +337,10 @@ table key_for(stroke: Stroke) -> Text {
 // What Enter should say of an answer, or none if it should be graded.
 fn complaint_about(answer: Str) -> Text? {
   if answer.count(".") > 1 or not answer.trim_chars(ascii_set("0123456789.")).is_empty() {
-    return refusal
+    return asks_for_digits
   }
 
-  if answer.trim_chars(ascii_set("0.")).is_empty() {
-    return "Type your answer first, as a number above zero."
-  }
+  if answer.trim_chars(ascii_set("0.")).is_empty() { return asks_for_a_number }
 
   none
 }
@@ -354,7 +352,7 @@ test "I'm graded on the number that I typed, or told why not at no cost" (stroke
   desk.move_on()
   desk.press("FL")
   before = copy desk.app
-  weak_spots = copy desk.below_question()[2]
+  (score, weak_spots) = (desk.score(), copy desk.below_question()[2])
 
   var answer = "", said = copy weak_spots
   for stroke in strokes.first_items(30) {
@@ -374,15 +372,15 @@ test "I'm graded on the number that I typed, or told why not at no cost" (stroke
     expect desk.app.round.typed == answer and desk.below_question()[2] == said
     expect desk.app.round.problem == before.round.problem and desk.app.round.verdict is none
     expect desk.app.round.setting == before.round.setting
-    expect desk.app.score == before.score
-      and desk.app.coach.weak_spots(:single) == before.coach.weak_spots(:single)
+    expect desk.score() == score
+    expect desk.app.coach.weak_spots(:single) == before.coach.weak_spots(:single)
   }
 }
 
 test "keys that arrive together go to the right problem" {
   var desk = Desk()
   desk.press("1\r5\r2\r6\r3")
-  expect desk.app.score.answered == 2 and desk.app.round.typed == "3"
+  expect desk.score() == "Reading 0/2   Decimal 0/2" and desk.app.round.typed == "3"
 }
 
 test "a very long answer scrolls, and is graded" {
@@ -496,7 +494,7 @@ test "c switches between single problems and chains, which share a score and a n
   expect desk.screen() == before and before.contains("1. √11.4 = _")
 
   desk.press("3.38\rc")
-  expect desk.is_on_chain(2) and desk.screen().contains("Reading 1/1   Decimal 1/1")
+  expect desk.is_on_chain(2) and desk.score() == "Reading 1/1   Decimal 1/1"
   desk.answer_times("1")
   graded = desk.screen()
   desk.press("qcn")
@@ -506,7 +504,7 @@ test "c switches between single problems and chains, which share a score and a n
   expect desk.is_on_chain(3)
   desk.answer_times("1")
   desk.press("rc")
-  expect not desk.is_on_chain(4) and desk.screen().contains("Reading 3/3   Decimal 3/3")
+  expect not desk.is_on_chain(4) and desk.score() == "Reading 3/3   Decimal 3/3"
   desk.expect_rule(Rule {})
 }
 
@@ -577,7 +575,7 @@ test "an answer that's typed after a stray q isn't graded, and the question stay
   before = desk.screen()
   for keys in ["q3.38\r", "q", "L", "\x7f", "\n"] {
     desk.press(keys)
-    expect "{desk.app.score}" == "Reading 0/0   Decimal 0/0"
+    expect desk.score() == "Reading 0/0   Decimal 0/0"
     expect desk.screen().contains(asks_to_quit) and desk.screen().contains("√11.4 = _")
   }
 
@@ -629,7 +627,7 @@ test "the keys work again after the question, even if they arrive together" {
   var desk = Desk(seed: 3)
   desk.press("y3.3q8nqqnqLnq\rny8\r")
   expect desk.screen().contains("√11.4 = 3.38 ") and desk.app.round.setting == Rule {}
-  expect "{desk.app.score}" == "Reading 1/1   Decimal 1/1" and not desk.session.has_quit()
+  expect desk.score() == "Reading 1/1   Decimal 1/1" and not desk.session.has_quit()
 }
 
 test "pasted text doesn't answer the question" {
@@ -856,7 +854,7 @@ test "after any other key, even one that does nothing, Enter counts at once" {
 test "a line feed, which is the number pad's Enter in tmux, grades an answer and moves on" {
   var desk = Desk(seed: 3)
   desk.press("3.38{each("\n", "\r")}")
-  expect desk.screen().contains("Reading 1/1   Decimal 1/1")
+  expect desk.score() == "Reading 1/1   Decimal 1/1"
   desk.press_after(1s, each("\n", "r\n"))
   expect desk.screen().contains("2. √10300 = _")
 }
@@ -866,7 +864,7 @@ test "a carriage return with a line feed right behind it is one press" {
   desk.press("3.38\r\n")
   expect desk.screen().contains("1. √11.4 = 3.38 ") and desk.screen().contains("✓ Reading")
   desk.press_after(1s, "\r\n")
-  expect desk.screen().contains("2. √10300 = _") and not desk.screen().contains("Type your answer")
+  expect desk.screen().contains("2. √10300 = _") and not desk.screen().contains(asks_for_a_number)
 }
 
 // One key, and the pause before it. Both are drawn from short lists, so that Enters often meet.
@@ -900,7 +898,7 @@ test "both Enter keys do the same, and are ignored just when they come too soon"
     }
 
     (round, expected) = (hasty.app.round, calm.app.round)
-    expect hasty.app.round_number == calm.app.round_number and hasty.app.score == calm.app.score
+    expect hasty.app.round_number == calm.app.round_number and hasty.score() == calm.score()
     expect round.typed == expected.typed and round.was_refused == expected.was_refused
     expect round.verdict == expected.verdict and round.replay?.at == expected.replay?.at
   }
