@@ -43,7 +43,7 @@ test "where nothing was cut from the true answer, one that's past a limit misses
   expect "{app.score}" == "Reading {reading}/1   Decimal 1/1"
 }
 
-test "so it does for a quotient or a root that comes out exactly" {
+test "where a quotient or a root comes out exactly, an answer past a limit misses its mark" {
   problem = each(Problem.quotient(written("5"), written("2")), Problem.root(written("6.25")))
   (answer, reading) = each(("2.515", "1"), ("2.51501", "½"), ("2.55", "½"), ("2.55001", "0"))
   var app = App.working_on(problem)

@@ -53,7 +53,7 @@ test "magnified ticks sit at their logarithms" (slide: Offset, cursor: Position,
   }
 }
 
-test "so do the whole rule's, across the full width" (slide: Offset, columns: Width) {
+test "the whole rule's ticks sit at their logarithms" (slide: Offset, columns: Width) {
   frame = whole(Rule { slide }, columns)
   scale_columns = F64(columns - 8)
   for scale in Scale.all {
@@ -237,7 +237,7 @@ test "the whole rule's hairline can be seen, and so can every tick and label und
   }
 }
 
-test "and likewise the magnified hairline" {
+test "the magnified hairline can be seen, and so can every tick and label under it" {
   set_time_limit(120s)
   start = each(0, 560, 1940)
   for cursor in start..=start + 60 {

@@ -31,7 +31,7 @@ test "the score is left on the terminal" {
   expect Stdout.out.ends_with("Reading 1/1   Decimal 0/1\n")
 }
 
-test "a character that the terminal doesn't send as UTF-8 gets the answer refused too" {
+test "a character that the terminal doesn't send as UTF-8 gets the answer refused" {
   run_as_written()
   Env.arguments = ["--seed", "3"]
   latin_1: u8 = each(0xa0, 0xb7, 0xd7, 0xf7)  // A no-break space, ·, × and ÷.
@@ -86,7 +86,7 @@ test "an answer without full marks has a time, but brings no average" {
   expect main() == 0 and Stdout.out.contains("Time 0:04") and Stdout.out.ends_with("{score}\n")
 }
 
-test "Ctrl-C prints the average too, without the problem that I was working on" {
+test "Ctrl-C prints the score and the average, without the problem that I was working on" {
   run_as_written()
   Env.arguments = ["--chains", "--seed", "1"]
   Stdin.after(30.5s, "293\r")
@@ -155,7 +155,7 @@ test "the terminal is put back after SIGTERM" {
   expect Terminal.mode is :normal and Signals.exit_signal == :term
 }
 
-test "it says so if there's no terminal" {
+test "with no terminal, the program says so and fails" {
   Terminal.attached = false
   expect main() == 1 and Log.lines.any(line => line.contains("can't use the terminal"))
 }

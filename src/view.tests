@@ -15,7 +15,7 @@ test "single keys move the slide in three sizes of step" {
   expect setting_after("Aaasss") == Rule { slide: -123 }
 }
 
-test "and so the cursor, which the arrows move too" {
+test "single keys and the arrows move the cursor in three sizes of step" {
   expect setting_after("Lllkkk") == Rule { cursor: 123 }
   expect setting_after("LLHhhjjj") == Rule { cursor: 77 }
   expect setting_after("\x1b[1;2C\x1b[1;2C\x1b[C\x1b[C\x1b[1;2D\x1b[D") == Rule { cursor: 11 }
@@ -214,7 +214,7 @@ test "a miss that's put down to the setting doesn't make a part of D a weak spot
   expect desk.below_question()[2] == "Weak spots: {weak_spots}"
 }
 
-test "miscounting the ticks does, and a wrong setting after that doesn't displace it" {
+test "miscounted ticks make a part of D a weak spot, and a later wrong setting leaves it one" {
   var desk = Desk(seed: 3)
   desk.press("LLLLLLLLLLlllllkkkkkkk3.5\r")
   expect desk.below_question()[2] == "The hairline was on the answer, so count the ticks again."
@@ -241,7 +241,7 @@ test "an answer with a comma is refused, and can be corrected" {
   expect desk.score() == "Reading 1/1   Decimal 1/1"
 }
 
-test "so is one with an exponent, a separator, a sign or a further point, even if it's zero" {
+test "an answer with an exponent, a separator, a sign or a second point is refused, even a zero" {
   answer = each("6.81e4", "6.81E+4", "68,100", "-68100", "68.100.0", "0,0")
   var desk = Desk(seed: 4)
   desk.press("{answer}\r")
@@ -262,7 +262,7 @@ test "an answer with a power of ten is shown whole and refused, and can be corre
   expect desk.score() == "Reading 1/1   Decimal 1/1"
 }
 
-test "any other sign gets an answer refused too, and one outside ASCII shows as ?" {
+test "an answer with a symbol in it is refused, and a symbol outside ASCII shows as ?" {
   (answer, shown) = each(
     ("3.38X1", "3.38X1"),
     ("3.38*100", "3.38*100"),
@@ -292,7 +292,7 @@ test "a stray letter or a space is ignored" {
   expect desk.score() == "Reading 1/1   Decimal 1/1"
 }
 
-test "zero alone still asks for a number" {
+test "Enter on a zero asks for a number above zero" {
   var desk = Desk(seed: 3)
   desk.press("0\r")
   expect desk.below_question()[2] == asks_for_a_number
@@ -403,7 +403,7 @@ test "no text is cut short on a small screen" {
   }
 }
 
-test "nor is any of a chain, its keys or its replay" {
+test "no chain, nor its keys or its replay, is cut short on the smallest screen" {
   set_time_limit(120s)
   var desk = Desk((min_columns, min_rows), sort: :chain)
   for _ in 0..100 {
@@ -444,7 +444,7 @@ test "r replays the proper setting one move at a time, and then returns to the g
   }
 }
 
-test "a move glides, and r finishes it at once" {
+test "in a replay the hairline glides to its mark, and r finishes the move at once" {
   var desk = Desk()
   desk.press("1\rr")
   desk.wait(3)
@@ -454,7 +454,7 @@ test "a move glides, and r finishes it at once" {
   expect desk.app.round.shown_setting() == first
 }
 
-test "the slide glides too" {
+test "in a replay the slide glides to its mark" {
   var desk = Desk.working_on("÷")
   desk.press("1\rrr")
   desk.wait(3)
@@ -508,7 +508,7 @@ test "c switches between single problems and chains, which share a score and a n
   desk.expect_rule(Rule {})
 }
 
-test "without c, a seed's problems are as they were before chains" {
+test "Enter after a single problem brings the seed's next single problem" {
   var desk = Desk(seed: 3)
   desk.press("3.38\r")
   desk.move_on()
@@ -547,7 +547,7 @@ test "a chain's topic is named only during a chain, and an operation only during
   expect desk.below_question()[2] == "Weak spots: {missed.magnitude.topic}"
 }
 
-test "after a chain too, a part of D is named just when I was told to count the ticks again" {
+test "after a chain, a part of D is named just when I was told to count the ticks again" {
   var desk = Desk(seed: each(1..=4), sort: :chain)
   missed = desk.app.round.kind
   proper = solution.moves(desk.app.round.problem).last() else panic("there's no replay")
@@ -605,7 +605,7 @@ fn Desk.expect_question_to_outlast(edit self, keys: [Text], going_on: Str) {
   expect @app.round == round and @frame().runs() == runs and not @session.has_quit()
 }
 
-test "n, N or Esc only takes the question away, and no other key does" {
+test "n, N or Esc only takes the question about quitting away, and no other key does" {
   set_time_limit(120s)
   var desk = Desk(seed: 3, sort: each(Sort.all))
   desk.press(each(stages))
@@ -613,7 +613,7 @@ test "n, N or Esc only takes the question away, and no other key does" {
   for going_on in ["n", "N", "\x1b"] { desk.expect_question_to_outlast(other_keys, going_on) }
 }
 
-test "whatever I press at the question, going on leaves everything as it was" (
+test "whatever I press at the question about quitting, going on leaves everything as it was" (
   stage: u8,
   choices: List<u8>,
 ) {
@@ -623,20 +623,20 @@ test "whatever I press at the question, going on leaves everything as it was" (
   desk.expect_question_to_outlast(keys, "n")
 }
 
-test "the keys work again after the question, even if they arrive together" {
+test "the keys work again after the question about quitting, even if they arrive together" {
   var desk = Desk(seed: 3)
   desk.press("y3.3q8nqqnqLnq\rny8\r")
   expect desk.screen().contains("√11.4 = 3.38 ") and desk.app.round.setting == Rule {}
   expect desk.score() == "Reading 1/1   Decimal 1/1" and not desk.session.has_quit()
 }
 
-test "pasted text doesn't answer the question" {
+test "pasted text doesn't answer the question about quitting" {
   var desk = Desk()
   desk.press("q\x1b[200~y\x1b[201~")
   expect desk.screen().contains(asks_to_quit) and not desk.session.has_quit()
 }
 
-test "Esc at the question leaves a replay at its move" {
+test "Esc at the question about quitting leaves a replay at its move" {
   var desk = Desk(seed: 3)
   desk.press("3.38\rrr")
   before = desk.screen()
@@ -644,7 +644,7 @@ test "Esc at the question leaves a replay at its move" {
   expect desk.screen() == before and before.contains("Replay, move 2")
 }
 
-test "a move waits for the question, and then glides on" {
+test "a replay's move waits for the question about quitting, and then glides on" {
   var desk = Desk()
   desk.press("1\rr")
   desk.wait(3)
@@ -668,7 +668,7 @@ test "in a window that's too small, q alone quits, and no question is shown" {
   expect desk.session.has_quit()
 }
 
-test "the question is still there when there's room again" {
+test "the question about quitting outlasts a spell in a window that's too small" {
   var desk = Desk()
   desk.press("q")
   desk.session.resize((40, 10))
@@ -845,7 +845,7 @@ test "a doubled Enter leaves my marks showing, until 0.3 seconds after the one t
   expect desk.screen().contains("2. √10300 = _")
 }
 
-test "after any other key, even one that does nothing, Enter counts at once" {
+test "any key between two Enters, even one that does nothing, lets the second count at once" {
   var desk = Desk(seed: 3)
   desk.press("3.38\r{each("r", "k", "5", " ", "\t", "\x7f", "\x1b[A", "qn")}\r")
   expect desk.screen().contains("2. √10300 = _")
