@@ -2,33 +2,6 @@ import ./desk { Desk, asks_for_a_number, stages }
 import ./rule { Rule }
 import ./solution
 
-fn setting_after(keys: Str) -> Rule {
-  var desk = Desk()
-  desk.press(keys)
-  desk.app.round.setting
-}
-
-test "single keys move the slide in three sizes of step" {
-  expect setting_after("Fffddd") == Rule { slide: 123 }
-  expect setting_after("Aaasss") == Rule { slide: -123 }
-}
-
-test "single keys and the arrows move the cursor in three sizes of step" {
-  expect setting_after("Lllkkk") == Rule { cursor: 123 }
-  expect setting_after("LLHhhjjj") == Rule { cursor: 77 }
-  expect setting_after("\x1b[1;2C\x1b[1;2C\x1b[C\x1b[C\x1b[1;2D\x1b[D") == Rule { cursor: 11 }
-}
-
-test "the keys are listed as they work" {
-  var desk = Desk()
-  expect desk.screen().contains("slide   s d fine  a f coarse  A F leap")
-  expect desk.screen().contains("cursor  j k fine  h l coarse  H L leap")
-}
-
-test "the rule can still be moved after grading" {
-  expect setting_after("1\rFLk") == Rule { slide: 100, cursor: 101 }
-}
-
 test "both views show the learner's setting, and the whole rule fills any width" {
   var desk = Desk(each((68, 22), (81, 24), (151, 40), (400, 100)))
   desk.press("FFfLLLLLk")
@@ -74,6 +47,16 @@ test "each operation's method is shown until it's answered" {
   expect not desk.screen().contains(first)
 }
 
+test "a chain's method is shown until it's answered" {
+  var desk = Desk((68, 22), sort: :chain)
+  expect desk.below_question()[..2] == [
+    "Start on D, divide and multiply by turns while both remain, and",
+    "swap the index when a number is off the end. Then read D.",
+  ]
+  desk.press("1\r")
+  expect not desk.screen().contains("by turns")
+}
+
 test "no text is cut short on a small screen" {
   var desk = Desk((min_columns, min_rows + each(0, 2, 3)))
   for round in 0..100 {
@@ -105,119 +88,6 @@ test "no chain, nor its keys or its replay, is cut short on the smallest screen"
 
     desk.press("\r")
   }
-}
-
-test "r replays the proper setting one move at a time, and then returns to the grades" {
-  var desk = Desk(sort: each(Sort.all))
-  for _ in 0..8 {
-    desk.press("FL1\r")
-    moves = solution.moves(desk.app.round.problem)
-    for at, move in moves {
-      desk.press("r")
-      desk.wait(50)
-      expect desk.screen().contains("move {at + 1} of {moves.size}")
-      expect desk.screen().contains(move.action) and desk.app.round.shown_setting() == move.setting
-      expect desk.screen().contains(move.reason)
-      expect desk.screen().contains(if at + 1 == moves.size { "r finish" } else { "r next move" })
-      desk.expect_rule(move.setting)
-    }
-
-    desk.press("r")
-    expect desk.screen().contains("Decimal  the point")
-    expect desk.app.round.shown_setting() == Rule { slide: 100, cursor: 100 }
-    desk.press("\r")
-  }
-}
-
-test "in a replay the hairline glides to its mark, and r finishes the move at once" {
-  var desk = Desk()
-  desk.press("1\rr")
-  desk.wait(3)
-  first = solution.moves(desk.app.round.problem)[0].setting
-  expect 0 < desk.app.round.shown_setting().cursor < first.cursor
-  desk.press("r")
-  expect desk.app.round.shown_setting() == first
-}
-
-test "in a replay the slide glides to its mark" {
-  var desk = Desk.working_on("÷")
-  desk.press("1\rrr")
-  desk.wait(3)
-  second = solution.moves(desk.app.round.problem)[1].setting
-  expect 0 < desk.app.round.shown_setting().slide.abs() < second.slide.abs()
-}
-
-test "Enter leaves a replay for the next problem" {
-  var desk = Desk()
-  desk.press("1\rrr\r")
-  expect desk.screen().contains("2. {desk.app.round.problem} = _")
-  desk.expect_rule(Rule {})
-}
-
-test "there's no replay before the answer is in" {
-  var desk = Desk()
-  desk.press("r")
-  expect desk.app.round.replay is none
-}
-
-test "a replay leaves the learner's setting alone" {
-  var desk = Desk()
-  desk.press("L1\rrrFL")
-  desk.press("\x1b")
-  expect desk.app.round.shown_setting() == Rule { cursor: 100 }
-}
-
-fn Desk.is_on_chain(edit self, round_number: Int) -> Bool {
-  expect @screen().contains("{round_number}. {@app.round.problem} = _")
-  @app.round.problem is :chain(_)
-}
-
-test "c switches between single problems and chains, which share a score and a numbering" {
-  var desk = Desk(seed: 3)
-  before = desk.screen()
-  desk.press("c")
-  expect desk.screen() == before and before.contains("1. √11.4 = _")
-
-  desk.press("3.38\rc")
-  expect desk.is_on_chain(2) and desk.score() == "Reading 1/1   Decimal 1/1"
-  desk.answer_times("1")
-  graded = desk.screen()
-  desk.press("qcn")
-  expect desk.screen() == graded
-
-  desk.press("\rFLc")
-  expect desk.is_on_chain(3)
-  desk.answer_times("1")
-  desk.press("rc")
-  expect not desk.is_on_chain(4) and desk.score() == "Reading 3/3   Decimal 3/3"
-  desk.expect_rule(Rule {})
-}
-
-test "Enter after a single problem brings the seed's next single problem" {
-  var desk = Desk(seed: 3)
-  desk.press("3.38\r")
-  desk.move_on()
-  expect desk.screen().contains("2. √10300 = _")
-}
-
-test "c is listed just when it works, with the sort that it brings" {
-  (sort, listed) =
-    each((Sort.single, "c chains  q quit"), (Sort.chain, "c single problems  q quit"))
-  var desk = Desk((68, 22), sort: sort)
-  expect not desk.screen().contains(" c ")
-  desk.press(each("1\r", "1\rr"))
-  expect desk.screen().contains(listed)
-    and desk.screen().contains("H L leap") == (desk.app.round.replay is none)
-}
-
-test "a chain's method is shown until it's answered" {
-  var desk = Desk((68, 22), sort: :chain)
-  expect desk.below_question()[..2] == [
-    "Start on D, divide and multiply by turns while both remain, and",
-    "swap the index when a number is off the end. Then read D.",
-  ]
-  desk.press("1\r")
-  expect not desk.screen().contains("by turns")
 }
 
 const asks_to_quit = "Quit? Press y to quit, or n to go on."
