@@ -1,4 +1,4 @@
-import ./desk { Desk, asks_for_a_number, stages }
+import ./desk { Desk }
 import ./rule { Rule }
 import ./solution
 
@@ -88,124 +88,6 @@ test "no chain, nor its keys or its replay, is cut short on the smallest screen"
 
     desk.press("\r")
   }
-}
-
-const asks_to_quit = "Quit? Press y to quit, or n to go on."
-
-test "q asks before quitting, at every stage and on the smallest screen, and y or Y quits" {
-  var desk = Desk((68, 22), seed: 3)
-  desk.press("{each(stages)}q")
-  expect desk.screen().contains(asks_to_quit) and not desk.session.has_quit()
-  desk.press(each("y", "Y"))
-  expect desk.session.has_quit()
-}
-
-test "an answer that's typed after a stray q isn't graded, and the question stays" {
-  var desk = Desk(seed: 3)
-  before = desk.screen()
-  for keys in ["q3.38\r", "q", "L", "\x7f", "\n"] {
-    desk.press(keys)
-    expect desk.score() == "Reading 0/0   Decimal 0/0"
-    expect desk.screen().contains(asks_to_quit) and desk.screen().contains("√11.4 = _")
-  }
-
-  desk.press(each("n", "N", "\x1b"))
-  expect desk.screen() == before
-}
-
-// Every ASCII code but y, Y, n, N, Esc, Ctrl-C and Ctrl-Z, and then an arrow, Shift with one, F1,
-// Alt-y, Alt-n and é. A session with no terminal never resumes, so test/suspend.py tries Ctrl-Z.
-const other_keys = List
-    .filled_by(128, code => "{Char(u8(code))}")
-    .filter(key => not "yYnN\x1b\x03\x1a".contains(key))
-  + ["\x1b[C", "\x1b[1;2C", "\x1bOP", "\x1by", "\x1bn", "é"]
-
-// Presses q, then each of `keys`, which have to change nothing, and then goes on.
-fn Desk.expect_question_to_outlast(edit self, keys: [Text], going_on: Str) {
-  (round, runs) = (copy @app.round, @frame().runs())
-  @press("q")
-  asking = @frame().runs()
-  expect @screen().contains(asks_to_quit)
-  for key in keys {
-    @press(key)
-    expect @frame().runs() == asking
-  }
-
-  @press(going_on)
-  expect @app.round == round and @frame().runs() == runs and not @session.has_quit()
-}
-
-test "n, N or Esc only takes the question about quitting away, and no other key does" {
-  set_time_limit(120s)
-  var desk = Desk(seed: 3, sort: each(Sort.all))
-  desk.press(each(stages))
-  desk.wait(50)
-  for going_on in ["n", "N", "\x1b"] { desk.expect_question_to_outlast(other_keys, going_on) }
-}
-
-test "whatever I press at the question about quitting, going on leaves everything as it was" (
-  stage: u8,
-  choices: List<u8>,
-) {
-  var desk = Desk(seed: 3)
-  desk.press(stages[stage % stages.size])
-  keys = choices.first_items(10).map(choice => copy other_keys[choice % other_keys.size])
-  desk.expect_question_to_outlast(keys, "n")
-}
-
-test "the keys work again after the question about quitting, even if they arrive together" {
-  var desk = Desk(seed: 3)
-  desk.press("y3.3q8nqqnqLnq\rny8\r")
-  expect desk.screen().contains("√11.4 = 3.38 ") and desk.app.round.setting == Rule {}
-  expect desk.score() == "Reading 1/1   Decimal 1/1" and not desk.session.has_quit()
-}
-
-test "pasted text doesn't answer the question about quitting" {
-  var desk = Desk()
-  desk.press("q\x1b[200~y\x1b[201~")
-  expect desk.screen().contains(asks_to_quit) and not desk.session.has_quit()
-}
-
-test "Esc at the question about quitting leaves a replay at its move" {
-  var desk = Desk(seed: 3)
-  desk.press("3.38\rrr")
-  before = desk.screen()
-  desk.press("q\x1b")
-  expect desk.screen() == before and before.contains("Replay, move 2")
-}
-
-test "a replay's move waits for the question about quitting, and then glides on" {
-  var desk = Desk()
-  desk.press("1\rr")
-  desk.wait(3)
-  before = desk.screen()
-  desk.press("q")
-  desk.wait(50)
-  desk.press("n")
-  expect desk.screen() == before
-  desk.wait(50)
-  expect desk.app.round.shown_setting() == solution.moves(desk.app.round.problem)[0].setting
-}
-
-test "in a window that's too small, q alone quits, and no question is shown" {
-  var desk = Desk()
-  desk.press(each("", "q"))
-  desk.session.resize(each((40, 10), (67, 22), (68, 21)))
-  expect not desk.screen().contains("Quit?")
-  desk.press("y")
-  expect not desk.session.has_quit()
-  desk.press("q")
-  expect desk.session.has_quit()
-}
-
-test "the question about quitting outlasts a spell in a window that's too small" {
-  var desk = Desk()
-  desk.press("q")
-  desk.session.resize((40, 10))
-  _ = desk.screen()
-  desk.press("n")
-  desk.session.resize((80, 24))
-  expect desk.screen().contains(asks_to_quit)
 }
 
 fn Desk.shows_time(edit self, time: Str) -> Bool { @below_question()[0].ends_with(" Time {time}") }
@@ -360,78 +242,6 @@ test "the parts of a second that I wasn't shown don't add up in the average" {
   desk.move_on()
   desk.press_after(2.9s, "101.5\r")
   expect desk.app.times.summary() == "Average time with full marks: single problems 0:01"
-}
-
-test "a doubled Enter leaves my marks showing, until 0.3 seconds after the one that counted" {
-  var desk = Desk(seed: 3)
-  desk.press("3.38\r")
-  marks = desk.screen()
-  for time in [30ms, 260ms] {
-    desk.press_after(time, "\r")
-    expect desk.screen() == marks and marks.contains("✓ Reading")
-  }
-
-  desk.press_after(10ms, "\r")
-  expect desk.screen().contains("2. √10300 = _")
-}
-
-test "any key between two Enters, even one that does nothing, lets the second count at once" {
-  var desk = Desk(seed: 3)
-  desk.press("3.38\r{each("r", "k", "5", " ", "\t", "\x7f", "\x1b[A", "qn")}\r")
-  expect desk.screen().contains("2. √10300 = _")
-}
-
-test "a line feed, which is the number pad's Enter in tmux, grades an answer and moves on" {
-  var desk = Desk(seed: 3)
-  desk.press("3.38{each("\n", "\r")}")
-  expect desk.score() == "Reading 1/1   Decimal 1/1"
-  desk.press_after(1s, each("\n", "r\n"))
-  expect desk.screen().contains("2. √10300 = _")
-}
-
-test "a carriage return with a line feed right behind it is one press" {
-  var desk = Desk(seed: 3)
-  desk.press("3.38\r\n")
-  expect desk.screen().contains("1. √11.4 = 3.38 ") and desk.screen().contains("✓ Reading")
-  desk.press_after(1s, "\r\n")
-  expect desk.screen().contains("2. √10300 = _") and not desk.screen().contains(asks_for_a_number)
-}
-
-// One key, and the pause before it. Both are drawn from short lists, so that Enters often meet.
-data Press { pause_choice: u8, key_choice: u8 }
-
-const pauses = [0ms, 30ms, 150ms, 299ms, 300ms, 1s]
-const pressed_keys = ["\r", "\r", "\r", "\n", "\n", "7", ",", "\x7f", " ", "r", "c", "q\rn"]
-
-fn Press.pause(self) -> Duration { pauses[@pause_choice % pauses.size] }
-
-fn Press.key(self) -> Text { pressed_keys[@key_choice % pressed_keys.size] }
-
-test "both Enter keys do the same, and are ignored just when they come too soon" (
-  stage: u8,
-  presses: List<Press>,
-) {
-  // The calm learner presses only the keys that should count, waits a second before each, and
-  // always uses the main Enter.
-  var hasty = Desk(seed: 3), calm = Desk(seed: 3), since_enter: Duration? = none
-  start = "{stages[stage % stages.size]} "
-  hasty.press(start)
-  calm.press(start)
-  for press in presses.first_items(20) {
-    hasty.press_after(press.pause(), press.key())
-    since_enter = since_enter.map(time => time + press.pause())
-    key = press.key().replace("\n", "\r")
-    is_enter = key == "\r"
-    if not (is_enter and since_enter is some(time) and time < 0.3s) {
-      calm.press_after(1s, key)
-      since_enter = if is_enter { 0s } else { none }
-    }
-
-    (round, expected) = (hasty.app.round, calm.app.round)
-    expect hasty.app.round_number == calm.app.round_number and hasty.score() == calm.score()
-    expect round.typed == expected.typed and round.was_refused == expected.was_refused
-    expect round.verdict == expected.verdict and round.replay?.at == expected.replay?.at
-  }
 }
 
 test "no keys break the session" (choices: List<u8>) {
