@@ -1,7 +1,7 @@
 // A careful learner, who sees only the text on the screen and acts only through keys. It finds a
 // label in the magnified view, counts ticks from there, and judges by eye between two ticks.
-import ./desk { Desk }
-import ./problem { Sort }
+import ../desk { Desk }
+import ../problem { Sort }
 
 // A scale as the learner knows it: its rows in the magnified view, and its ticks in hundredths.
 data Known { label_row: Int, tick_row: Int, ticks: List<Int> }
