@@ -62,6 +62,11 @@ pub fn Desk.wait(edit self, frames: Int) {
   }
 }
 
+pub fn Desk.resize(edit self, size: (Int, Int)) {
+  @session.resize(size)
+  _ = @screen()
+}
+
 pub fn Desk.frame(edit self) -> Frame {
   edit app = @app
   @session.render((edit provider) => with ui.View = edit provider { view.show(edit app) })

@@ -1,6 +1,7 @@
 // These tests run the real main on a fake terminal. Time is simulated, so waiting takes no time.
 import sockets { FakeSignals }
 import system { FakeEnv, FakeLog, FakeStdin, FakeStdout }
+import tasks
 import unix { FakeTerminal }
 
 with Env = FakeEnv.new(),
@@ -158,4 +159,19 @@ test "the terminal is put back after SIGTERM" {
 test "with no terminal, the program says so and fails" {
   Terminal.attached = false
   expect main() == 1 and Log.lines.any(line => line.contains("can't use the terminal"))
+}
+
+test "a seed that isn't an integer is refused, with no need of a terminal" {
+  Terminal.attached = false
+  Env.arguments = ["--seed", "x"]
+  expect main() == 2 and Stdout.out.is_empty()
+  expect Log.lines == ["slide-rule: --seed has to be an integer (see --help)"]
+}
+
+test "--help lists the options, with no need of a terminal" {
+  Terminal.attached = false
+  Env.arguments = ["--help"]
+  tasks.each_index(1, _ => { _ = main() })  // It quits, which would end the test too.
+  expect tasks.Exit.quit.calls.map(call => call.args.code) == [0]
+  expect Stdout.out.contains("--seed N") and Stdout.out.contains("--chains")
 }

@@ -12,10 +12,10 @@ test "both views show the learner's setting, and the whole rule fills any width"
 test "a window that's too small says so, and keeps the setting" {
   var desk = Desk()
   desk.press("L")
-  desk.session.resize(each((67, 22), (68, 21)))
+  desk.resize(each((67, 22), (68, 21)))
   expect desk.screen().contains("Enlarge the window")
   desk.press("L")
-  desk.session.resize((68, 22))
+  desk.resize((68, 22))
   expect desk.screen().contains("magnified") and desk.app.round.setting == Rule { cursor: 100 }
 }
 

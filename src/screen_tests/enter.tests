@@ -20,6 +20,13 @@ test "any key between two Enters, even one that does nothing, lets the second co
   expect desk.screen().contains("2. √10300 = _")
 }
 
+test "a paste or a click between two Enters isn't a key, so my marks stay" {
+  (paste, click) = ("\x1b[200~5\x1b[201~", "\x1b[<0;10;10M\x1b[<0;10;10m")
+  var desk = Desk(seed: 3)
+  desk.press("3.38\r{each(paste, click)}\r")
+  expect desk.screen().contains("1. √11.4 = 3.38 ") and desk.screen().contains("✓ Reading")
+}
+
 test "a line feed, which is the number pad's Enter in tmux, grades an answer and moves on" {
   var desk = Desk(seed: 3)
   desk.press("3.38{each("\n", "\r")}")

@@ -20,6 +20,12 @@ test "each scale's reading is its own, and C has none where the slide has gone" 
   expect desk.screen().contains("▲─ A 36  C 3  D 6 ─")
 }
 
+test "with both parts at their right stops, A and D are read at their ends and C at its start" {
+  var desk = Desk(seed: 3)
+  desk.press("{"L".repeat(25)}{"F".repeat(25)}1\r")
+  expect desk.screen().contains("▲─ A 100  C 1  D 10 ─")
+}
+
 test "the answer is shown to four digits" {
   var desk = Desk(seed: 3)
   desk.press("3.38\r")

@@ -104,7 +104,7 @@ test "a replay's move waits for the question about quitting, and then glides on"
 test "in a window that's too small, q alone quits, and no question is shown" {
   var desk = Desk()
   desk.press(each("", "q"))
-  desk.session.resize(each((40, 10), (67, 22), (68, 21)))
+  desk.resize(each((40, 10), (67, 22), (68, 21)))
   expect not desk.screen().contains("Quit?")
   desk.press("y")
   expect not desk.session.has_quit()
@@ -115,9 +115,8 @@ test "in a window that's too small, q alone quits, and no question is shown" {
 test "the question about quitting outlasts a spell in a window that's too small" {
   var desk = Desk()
   desk.press("q")
-  desk.session.resize((40, 10))
-  _ = desk.screen()
+  desk.resize((40, 10))
   desk.press("n")
-  desk.session.resize((80, 24))
+  desk.resize((80, 24))
   expect desk.screen().contains(asks_to_quit)
 }

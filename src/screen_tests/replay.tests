@@ -63,3 +63,13 @@ test "a replay leaves the learner's setting alone" {
   desk.press("\x1b")
   expect desk.app.round.shown_setting() == Rule { cursor: 100 }
 }
+
+test "a replay takes no keys while the window is too small" {
+  var desk = Desk(seed: 3)
+  desk.press("3.38\rr")
+  desk.resize((40, 10))
+  desk.press("r\rc")
+  desk.resize((80, 24))
+  expect desk.screen().contains("1. √11.4 = 3.38 ")
+  expect desk.below_question()[0] == "Replay, move 1 of 3"
+}

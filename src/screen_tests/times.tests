@@ -69,8 +69,7 @@ test "the clock waits while the window is too small" {
   var desk = Desk(seed: 3)
   for (time, size) in [(2.6s, (67, 22)), (30s, (68, 22))] {
     desk.session.advance(time)
-    desk.session.resize(size)
-    _ = desk.screen()
+    desk.resize(size)
   }
 
   desk.press_after(2.6s, "3.38\r")
@@ -80,8 +79,7 @@ test "the clock waits while the window is too small" {
 test "the first problem's time starts when there's room for it to appear" {
   var desk = Desk((40, 10), seed: 3)
   desk.session.advance(30s)
-  desk.session.resize((80, 24))
-  _ = desk.screen()
+  desk.resize((80, 24))
   desk.press_after(2.6s, "3.38\r")
   expect desk.shows_time("0:02")
 }

@@ -36,6 +36,14 @@ test "an answer with a comma is refused, and can be corrected" {
   expect desk.score() == "Reading 1/1   Decimal 1/1"
 }
 
+test "a refusal stays while the rule is moved, and goes when the answer changes" {
+  var desk = Desk(seed: 3)
+  desk.press("3,\rLf")
+  expect desk.below_question()[2] == asks_for_digits
+  desk.press("\x7f")
+  expect desk.screen().contains("√11.4 = 3_") and not desk.screen().contains(asks_for_digits)
+}
+
 test "an answer with an exponent, a separator, a sign or a second point is refused, even a zero" {
   answer = each("6.81e4", "6.81E+4", "68,100", "-68100", "68.100.0", "0,0")
   var desk = Desk(seed: 4)
@@ -84,6 +92,14 @@ test "a stray letter or a space is ignored" {
   var desk = Desk(seed: 3)
   desk.press("3g.3 8\r")
   expect desk.screen().contains("√11.4 = 3.38 ")
+  expect desk.score() == "Reading 1/1   Decimal 1/1"
+}
+
+test "Tab, and a key with Alt or Ctrl, never reach the answer" {
+  var desk = Desk(seed: 3)
+  desk.press("3.\t3\x1b5\x018")
+  expect desk.screen().contains("√11.4 = 3.38_")
+  desk.press("\r")
   expect desk.score() == "Reading 1/1   Decimal 1/1"
 }
 

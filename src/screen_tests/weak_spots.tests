@@ -63,3 +63,36 @@ test "after a chain, a part of D is named just when I was told to count the tick
   expect desk.below_question()[2]
     == "Weak spots: {missed.operation.topic}{if is_set { ", {missed.zone.topic}" } else { "" }}"
 }
+
+// Leaves the rule closed, and answers 1 to each of these problems, which have to come in this
+// order.
+fn Desk.answer_1_to(edit self, problems: [Str]) {
+  for at, problem in problems {
+    expect @screen().contains("{at + 1}. {problem} = _")
+    @press_after(1s, "1\r")
+    @move_on()
+  }
+}
+
+test "a run of misses on single problems leans toward square roots of small numbers" {
+  var desk = Desk(seed: 7)
+  desk.answer_1_to(["√0.0128", "√0.00466", "96400 × 2.67", "√0.00771", "√0.0171", "√201"])
+  expect desk.screen().contains("7. √0.134 = _") and desk.score() == "Reading 0/6   Decimal 0/6"
+  expect desk.below_question()[2] == "Weak spots: square roots, the point in small numbers"
+}
+
+test "a run of misses on chains leans toward index swaps with small numbers" {
+  var desk = Desk(seed: 7, sort: :chain)
+  desk.answer_1_to([
+    "0.383 × 0.627 × 91.2 ÷ 0.171",
+    "0.00374 × 40.7 ÷ 0.011",
+    "0.00527 × 80.5 ÷ 2.5",
+    "0.0737 × 97.1 × 2.19 ÷ 0.0221",
+    "9.97 × 27.3 ÷ 22.1 ÷ 3.48",
+    "0.22 × 38.2 × 2.6 ÷ 0.0243",
+  ])
+
+  expect desk.screen().contains("7. 0.039 × 0.146 ÷ 0.651 = _")
+  expect desk.score() == "Reading 0/6   Decimal 1/6"
+  expect desk.below_question()[2] == "Weak spots: index swaps, the point in small numbers"
+}
