@@ -1,8 +1,8 @@
 // The words that the learner is given before and after answering. Each line fits in 66 columns.
-import ./app { Verdict }
-import ./grade { Grade, Length, Slip }
+import ./grade { Grade, Length }
 import ./number { Number }
 import ./problem { Problem }
+import ./verdict { Slip, Verdict }
 
 pub table method(problem: Problem) -> [Str; 2] {
   :product(_, _)  => [
@@ -39,7 +39,7 @@ pub fn on_reading(verdict: Verdict, truth: Number, length: Length) -> Text {
   side = if error > 0.0 { "high" } else { "low" }
   match verdict.grade.reading {
     :good => "good, {size}% {side}"
-    :close => "close, {past(grade.good_tolerance(length), size)}% {side}"
+    :close => "close, {past(length.good_tolerance, size)}% {side}"
     :misread => "the digits are {past(grade.close_tolerance, size)}% {side}"
   }
 }

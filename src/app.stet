@@ -3,22 +3,14 @@
 import random { Rng }
 import ./coach { Coach }
 import ./exact { is_numeral, value_of }
-import ./grade { Grade, Length, Slip }
-import ./number { Number }
+import ./grade
+import ./number
 import ./problem { Kind, Problem, Sort, Zone }
 import ./replay { Replay }
 import ./rule { Part, Rule }
 import ./score { Score }
 import ./times { Seconds, Times }
-
-// How many steps the hairline may be from the answer and still be on it. The reading mark allows
-// five, and two of those may go in rounding, so a true reading of such a setting earns it. A
-// chain has one and a half for each number, and its reading mark allows that rounding too.
-table setting_tolerance(length: Length) -> F64 {
-  :single => 3.0
-  :three  => 4.5
-  :four   => 6.0
-}
+import ./verdict { Verdict }
 
 // A key can go in twice by accident, and a second Enter would take the marks away unseen.
 const min_time_between_enters = 300ms
@@ -35,8 +27,6 @@ pub data Round {
   verdict: Verdict? = none,
   replay: Replay? = none,
 }
-
-pub data Verdict { answer: Number, grade: Grade, slip: Slip? }
 
 pub type App {
   rng: Rng,
@@ -203,12 +193,11 @@ pub fn App.submit(edit self) {
     return
   }
 
-  marks = grade.judge(answer, @round.problem.truth(), @round.problem.length())
-  slip: Slip? = if marks.reading is :good { none } else { @round.slip_behind(answer) }
-  @round.verdict = Verdict { answer, grade: marks, slip }
-  @score.add(marks)
-  @times.record(@round.sort(), marks, @round.seconds())
-  @coach.record(@round.kind, marks, slip)
+  verdict = Verdict(answer, @round.problem, @round.setting)
+  @round.verdict = verdict
+  @score.add(verdict.grade)
+  @times.record(@round.sort(), verdict.grade, @round.seconds())
+  @coach.record(@round.kind, verdict.grade, verdict.slip)
 }
 
 pub fn App.next_problem(edit self) {
@@ -311,15 +300,4 @@ pub fn Round.shown_setting(self) -> Rule {
 fn deal(chooser: Coach, sort: Sort, edit rng: Rng) -> Round {
   kind = chooser.choose(sort, edit rng)
   Round { kind, problem: kind.draw(edit rng) }
-}
-
-fn Round.slip_behind(self, answer: Number) -> Slip {
-  length = @problem.length()
-  if @setting.steps_from(@problem.answer()) <= setting_tolerance(length) { return :reading }
-  if @problem is :root(radicand) {
-    other_root = Problem.root(radicand.times(Number(10, 0))).truth()
-    if grade.judge_digits(answer.digits, other_root, length) is not :misread { return :wrong_half }
-  }
-
-  :setting
 }

@@ -1,8 +1,10 @@
+import ./advice
 import ./desk { Desk }
 import ./helpers { as_float, chain_of, problems_of_every_kind, topic_of, written }
+import ./number { Number }
 import ./problem { Magnitude, Operation }
 import ./solution
-import ./advice
+import ./verdict { Slip }
 
 fn App.working_on(problem: Problem) -> App {
   var app = App.new(1)

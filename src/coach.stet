@@ -1,7 +1,8 @@
 // Tracks the learner's weak spots, and leans the next problem toward them.
 import random { Rng }
-import ./grade { Grade, Slip }
+import ./grade { Grade }
 import ./problem { Kind, Magnitude, Operation, Sort, Zone }
+import ./verdict { Slip }
 
 // Every topic has this weight besides its weakness, so the weakest is at most five times as likely
 // as another.

@@ -1,18 +1,22 @@
 // Judges an answer twice: once for its digits, and once for its decimal point.
 import ./number { Digits, Number }
 
-// How many numbers a problem has to set. A single problem has one or two.
-pub type Length = single | three | four
-
-// The tolerances, in thousandths. A column of the magnified view is 1.15 thousandths, so full marks
-// allow five columns: one for each of two settings and a reading, and two for rounding that
-// reading to three digits. A chain's allow one and a half for each number, and then that rounding.
-pub table good_tolerance(length: Length) -> Int {
-  :single => 6
-  :three  => 8
-  :four   => 10
+// How many numbers a problem has to set, and how much error that allows.
+//
+// `setting_tolerance` is how many magnified columns the hairline may be from the true value, and
+// still be on it. A single problem gets one for each of two settings and a reading, and a chain one
+// and a half for each number.
+//
+// `good_tolerance` is what the full reading mark allows, in thousandths, of which a column is 1.15.
+// It's the setting's tolerance and the rounding of a reading to three digits, which can take two
+// columns. So a true reading of a hairline that's on the value earns the mark.
+pub table Length | setting_tolerance: F64 | good_tolerance: Int {
+  single         | 3.0                    | 6
+  three          | 4.5                    | 8
+  four           | 6.0                    | 10
 }
 
+// What half a reading mark allows, in thousandths.
 pub const close_tolerance = 20
 
 pub table Reading | half_marks: Int {
@@ -28,9 +32,6 @@ pub data Grade {
 }
 
 pub fn Grade.is_decimal_right(self) -> Bool { @places_off == 0 }
-
-// What probably went wrong with the digits.
-pub type Slip = wrong_half | reading | setting
 
 // The true answer's first six digits, and whether they're the whole of it.
 pub data Truth { value: Number, is_exact: Bool }
@@ -65,7 +66,7 @@ pub proof fn grades_are_separate(answer: Number, moved: Number, truth: Truth, le
 }
 
 pub fn judge_digits(answer: Digits, truth: Truth, length: Length) -> Reading {
-  if is_within(answer, truth, good_tolerance(length)) { return :good }
+  if is_within(answer, truth, length.good_tolerance) { return :good }
   if is_within(answer, truth, close_tolerance) { :close } else { :misread }
 }
 

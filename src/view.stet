@@ -2,12 +2,13 @@
 import extra/term_ui as ui
 import extra/tui { Event, Key, Mods, Run, Style }
 import ./advice
-import ./app { App, Verdict }
+import ./app { App }
 import ./drawing
 import ./problem { Sort }
 import ./replay { Replay }
 import ./rule { Part }
 import ./times
+import ./verdict { Verdict }
 
 // The smallest screen that holds everything, with a label of every scale in the magnified view.
 const min_columns = 68
