@@ -12,9 +12,6 @@ import ./score { Score }
 import ./times { Seconds, Times }
 import ./verdict { Verdict }
 
-// A key can go in twice by accident, and a second Enter would take the marks away unseen.
-const min_time_between_enters = 300ms
-
 // One problem, and the learner's work on it.
 pub data Round {
   kind: Kind,
@@ -39,8 +36,6 @@ pub type App {
   // The last reading that `keep_time` was given, and whether the problem has been in sight since.
   clock: Duration = 0s,
   is_in_sight: Bool = false,
-  // When an Enter last counted, unless another key has been pressed since.
-  last_enter: Duration? = none,
 }
   // Every problem that has been answered counts exactly once.
   claim @score.answered == if @round.verdict is none { @round_number - 1 } else { @round_number }
@@ -141,24 +136,6 @@ pub fn App.keep_time(edit self, now: Duration, is_in_sight: Bool) {
 
   @clock = now
   @is_in_sight = is_in_sight
-}
-
-// Returns whether this Enter counts.
-pub fn App.press_enter(edit self) -> Bool {
-  claim result == not (old @last_enter is some(last) and @clock - last < 0.3s)
-
-  // One that's ignored changes nothing, so it doesn't put off the next.
-  claim identical(self, if result { App { ..old self, last_enter: @clock } } else { old self })
-
-  if @last_enter is some(last) and @clock - last < min_time_between_enters { return false }
-  @last_enter = @clock
-  true
-}
-
-pub fn App.press_other_key(edit self) {
-  claim identical(self, App { ..old self, last_enter: none })
-
-  @last_enter = none
 }
 
 pub fn App.push(edit self, part: Part, steps: Int) { @round.setting.push(part, steps) }

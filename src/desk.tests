@@ -3,6 +3,7 @@ import extra/term_ui as ui
 import extra/tui { Frame }
 import ./app { App }
 import ./drawing
+import ./enter_filter { EnterFilter }
 import ./helpers { written }
 import ./number { Number }
 import ./problem { Sort }
@@ -19,10 +20,10 @@ pub const stages = ["L3.3", "L\r", "L3.38\r", "L3.38\rr"]
 pub const asks_for_digits = "Use only digits and one decimal point."
 pub const asks_for_a_number = "Type your answer first, as a number above zero."
 
-pub data Desk { app: App, session: ui.Session }
+pub data Desk { app: App, enters: EnterFilter, session: ui.Session }
 
 pub fn Desk.new(size: (Int, Int) = (80, 24), seed: Int = 1, sort: Sort = :single) -> Desk {
-  var desk = Desk { app: App.new(seed, sort), session: ui.Session.new(size) }
+  var desk = Desk { app: App.new(seed, sort), enters: EnterFilter(), session: ui.Session.new(size) }
   _ = desk.screen()
   desk
 }
@@ -69,7 +70,10 @@ pub fn Desk.resize(edit self, size: (Int, Int)) {
 
 pub fn Desk.frame(edit self) -> Frame {
   edit app = @app
-  @session.render((edit provider) => with ui.View = edit provider { view.show(edit app) })
+  edit enters = @enters
+  @session.render((edit provider) => with ui.View = edit provider {
+    view.show(edit app, edit enters)
+  })
 }
 
 pub fn Desk.screen(edit self) -> Text { @frame().text() }

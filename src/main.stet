@@ -7,6 +7,8 @@ import screen_io { ScreenIo }
 import terminal
 import extra/term_ui as ui
 import ./app { App }
+import ./enter_filter { EnterFilter }
+import ./problem { Sort }
 import ./view
 
 // Practice products, quotients, square roots and chains on a slide rule.
@@ -20,11 +22,14 @@ Options is cli.Cli { seed as "--seed N", chains as "--chains" }
 // How long the program has to finish after a signal such as SIGTERM.
 const time_to_stop = 5s
 
+// All that the view keeps from one key to the next.
+data State { app: App, enters: EnterFilter }
+
 // Takes over the terminal, runs the view until it ends, and then puts the terminal back.
-fn run_on_screen(edit app: App) -> ui.Ending {
+fn run_on_screen(edit state: State) -> ui.Ending {
   (ending, received) = terminal.full_screen(time_to_stop, screen => with ScreenIo = screen.io() {
-    ui.run(edit app, (edit draft, edit provider) => with ui.View = edit provider {
-      view.show(edit draft)
+    ui.run(edit state, (edit draft, edit provider) => with ui.View = edit provider {
+      view.show(edit draft.app, edit draft.enters)
     })
   })
 
@@ -36,13 +41,14 @@ fn run_on_screen(edit app: App) -> ui.Ending {
 fn main() -> u8 {
   options = cli.read<Options>("slide-rule") catch e { return cli.report(e) }
   seed = options.seed else Random.below(Int.max_value())
-  var app = App.new(seed, if options.chains { :chain } else { :single })
-  ending = run_on_screen(edit app) catch e {
+  sort: Sort = if options.chains { :chain } else { :single }
+  var state = State { app: App(seed, sort), enters: EnterFilter() }
+  ending = run_on_screen(edit state) catch e {
     return io.report(1, "slide-rule: can't use the terminal: {e}")
   }
 
-  if app.score.answered > 0 { Console.print("{app.score}") }
-  if app.times.summary() is some(averages) { Console.print(averages) }
+  if state.app.score.answered > 0 { Console.print("{state.app.score}") }
+  if state.app.times.summary() is some(averages) { Console.print(averages) }
   match ending {
     :quit => 0
     :interrupted => 130  // as a shell reports Ctrl-C

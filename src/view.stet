@@ -4,6 +4,7 @@ import extra/tui { Event, Key, Mods, Run, Style }
 import ./advice
 import ./app { App }
 import ./drawing
+import ./enter_filter { EnterFilter }
 import ./problem { Sort }
 import ./replay { Replay }
 import ./rule { Part }
@@ -63,11 +64,11 @@ const nudges = [
 
 // This runs again after every key or timer, so the state changes only inside a handler. Keeping
 // time needs none, since that comes out the same however often it's done.
-pub fn show(edit app: App) {
+pub fn show(edit app: App, edit enters: EnterFilter) {
   ui.with_size((columns, rows) => {
     is_too_small = columns < min_columns or rows < min_rows
     app.keep_time(ui.elapsed(), is_in_sight: not is_too_small)
-    notice_other_keys(edit app)
+    notice_other_keys(edit enters)
     if is_too_small {
       ui.text(
         "The rule needs {min_columns} columns and {min_rows} rows. Enlarge the window, or press q."
@@ -75,12 +76,12 @@ pub fn show(edit app: App) {
 
       if ui.is_pressed(:char('q')) { ui.quit() }
     } else {
-      practice(edit app, columns, rows)
+      practice(edit app, edit enters, columns, rows)
     }
   })
 }
 
-fn practice(edit app: App, columns: Size, rows: Size) {
+fn practice(edit app: App, edit enters: EnterFilter, columns: Size, rows: Size) {
   ui.row(padding: (1, 0), () => {
     ui.label("Slide Rule Practice", style: strong)
     ui.spacer()
@@ -108,10 +109,14 @@ fn practice(edit app: App, columns: Size, rows: Size) {
   centered(text_columns, columns, () => ui.row(height: :fixed(key_rows), () => {
     if app.is_asking_to_quit { return quit_question(edit app) }
     if ui.is_pressed(:char('q')) { app.ask_to_quit() }
-    if app.round.replay is some(playing) { return replay_keys(edit app, playing) }
+    if app.round.replay is some(playing) { return replay_keys(edit app, edit enters, playing) }
     movement_keys(edit app)
     ui.spacer()
-    if app.round.verdict is none { answer_keys(edit app) } else { review_keys(edit app) }
+    if app.round.verdict is none {
+      answer_keys(edit app, edit enters)
+    } else {
+      review_keys(edit app, edit enters)
+    }
   }))
 }
 
@@ -209,11 +214,11 @@ fn commentary(playing: Replay) {
 fn is_enter(event: Event) -> Bool { event is :key(:enter, :plain) | :key(:char('j'), :ctrl) }
 
 // Whether Enter was pressed, and counts.
-fn is_enter_pressed(edit app: App) -> Bool {
+fn is_enter_pressed(edit enters: EnterFilter) -> Bool {
   var counts = false
   ui.on_event(event => {
     if not is_enter(event) { return false }
-    counts = app.press_enter()
+    counts = enters.press_enter(ui.elapsed())
     true
   })
 
@@ -221,9 +226,9 @@ fn is_enter_pressed(edit app: App) -> Bool {
 }
 
 // This sees every key, even one that does nothing, and passes it on.
-fn notice_other_keys(edit app: App) {
+fn notice_other_keys(edit enters: EnterFilter) {
   ui.intercept_keys(event => {
-    if event is :key(_, _) and not is_enter(event) { app.press_other_key() }
+    if event is :key(_, _) and not is_enter(event) { enters.press_other_key() }
     false
   })
 }
@@ -239,7 +244,7 @@ fn movement_keys(edit app: App) {
   })
 }
 
-fn answer_keys(edit app: App) {
+fn answer_keys(edit app: App, edit enters: EnterFilter) {
   ui.on_event(event => {
     char = typed_char(event) else return false
     app.type_char(char)
@@ -248,7 +253,7 @@ fn answer_keys(edit app: App) {
 
   // Some terminals send Backspace as Ctrl-H.
   if ui.is_pressed(:backspace) or ui.is_pressed(:char('h'), mods: :ctrl) { app.erase_char() }
-  if is_enter_pressed(edit app) { app.submit() }
+  if is_enter_pressed(edit enters) { app.submit() }
   key_menu([("0-9 .", "type"), ("Enter", "check")])
 }
 
@@ -268,18 +273,18 @@ fn typed_char(event: Event) -> Char? {
   }
 }
 
-fn review_keys(edit app: App) {
-  if is_enter_pressed(edit app) { app.next_problem() }
+fn review_keys(edit app: App, edit enters: EnterFilter) {
+  if is_enter_pressed(edit enters) { app.next_problem() }
   if ui.is_pressed(:char('r')) { app.step_replay() }
   if ui.is_pressed(:char('c')) { app.switch_sort() }
   key_menu([("r", "replay"), ("Enter", "next")], [("c", other_sort(app.round.sort()))])
 }
 
-fn replay_keys(edit app: App, playing: Replay) {
+fn replay_keys(edit app: App, edit enters: EnterFilter, playing: Replay) {
   if playing.is_gliding() and ui.every("glide", frame_time) { app.animate() }
   if ui.is_pressed(:char('r')) { app.step_replay() }
   if ui.is_pressed(:escape) { app.stop_replay() }
-  if is_enter_pressed(edit app) { app.next_problem() }
+  if is_enter_pressed(edit enters) { app.next_problem() }
   if ui.is_pressed(:char('c')) { app.switch_sort() }
   keys = [
     ("r", if playing.is_at_last_move() { "finish" } else { "next move" }),
