@@ -1,5 +1,7 @@
 // A practice session, and what the learner can do in it. This module knows nothing about the
-// screen.
+// screen or the keys.
+part proofs/app
+
 import random { Rng }
 import ./coach { Coach }
 import ./exact { is_numeral, value_of }
@@ -9,6 +11,7 @@ import ./problem { Kind, Problem, Sort, Zone }
 import ./replay { Replay }
 import ./rule { Part, Rule }
 import ./score { Score }
+import ./stopwatch { Stopwatch }
 import ./times { Seconds, Times }
 import ./verdict { Verdict }
 
@@ -33,9 +36,7 @@ pub type App {
   pub readonly score: Score = Score.new(),
   pub readonly times: Times = Times.new(),
   pub readonly is_asking_to_quit: Bool = false,
-  // The last reading that `keep_time` was given, and whether the problem has been in sight since.
-  clock: Duration = 0s,
-  is_in_sight: Bool = false,
+  stopwatch: Stopwatch = Stopwatch.new(),
 }
   // Every problem that has been answered counts exactly once.
   claim @score.answered == if @round.verdict is none { @round_number - 1 } else { @round_number }
@@ -91,7 +92,7 @@ pub type App {
 
   // A problem's time starts at zero, and gains just the time that passes. It stands still after
   // the grade, at the question about quitting, and while the problem is out of sight.
-  claim 0s <= @round.time_worked <= @clock
+  claim 0s <= @round.time_worked <= @stopwatch.now
   claim every method {
     before = old self
     gained = @round.time_worked - before.round.time_worked
@@ -99,10 +100,10 @@ pub type App {
       @round.time_worked == 0s
     } else if before.round.verdict is not none
         or before.is_asking_to_quit
-        or not before.is_in_sight {
+        or not before.stopwatch.is_in_sight {
       gained == 0s
     } else {
-      gained == @clock - before.clock
+      gained == @stopwatch.now - before.stopwatch.now
     }
   }
 
@@ -114,7 +115,8 @@ pub type App {
 
 pub fn App.new(seed: i128, sort: Sort = :single) -> App {
   claim result.score.answered == 0 and result.round.sort() == sort
-  claim result.times == Times.new() and result.round.time_worked == 0s and not result.is_in_sight
+  claim result.times == Times.new() and result.round.time_worked == 0s
+  claim not result.stopwatch.is_in_sight
 
   var rng = random.new(seed)
   fresh = Coach.new()
@@ -125,17 +127,13 @@ pub fn App.new(seed: i128, sort: Sort = :single) -> App {
 // Brings the problem's time up to `now`, which is how long the program has been running. Call it
 // before anything else that happens at that moment. To call it again then adds nothing.
 pub fn App.keep_time(edit self, now: Duration, is_in_sight: Bool) {
-  require now >= @clock
-  claim @clock == now and @is_in_sight == is_in_sight
+  claim @stopwatch.now == now and @stopwatch.is_in_sight == is_in_sight
   claim @differs_only_in_times(old self)
 
-  // A question about quitting has to cost nothing, so its time isn't counted.
-  if @is_in_sight and @round.verdict is none and not @is_asking_to_quit {
-    @round.time_worked += now - @clock
-  }
+  time_in_sight = @stopwatch.lap(now, is_in_sight)
 
-  @clock = now
-  @is_in_sight = is_in_sight
+  // A question about quitting has to cost nothing, so its time isn't counted.
+  if @round.verdict is none and not @is_asking_to_quit { @round.time_worked += time_in_sight }
 }
 
 pub fn App.push(edit self, part: Part, steps: Int) { @round.setting.push(part, steps) }
@@ -230,6 +228,8 @@ pub fn App.go_on(edit self) {
   @is_asking_to_quit = false
 }
 
+// Compares every field but the three that hold times: the stopwatch, the averages, and how long
+// this problem has been worked on.
 spec fn App.differs_only_in_times(self, other: App) -> Bool {
   identical(@rng, other.rng)
     and @coach == other.coach
@@ -237,27 +237,6 @@ spec fn App.differs_only_in_times(self, other: App) -> Bool {
     and @round_number == other.round_number
     and @score == other.score
     and @is_asking_to_quit == other.is_asking_to_quit
-}
-
-// How long I take never changes my marks, my weak spots or which problem comes next. Nothing calls
-// this. It says that two sessions that differ only in their times still do so after the same step.
-pub fn times_change_nothing(take quick: App, take slow: App, step: Step) -> ProofOnly<Bool> {
-  proved require quick.differs_only_in_times(slow)
-  claim result
-
-  quick.take_step(step)
-  slow.take_step(step)
-  proof_only(quick.differs_only_in_times(slow))
-}
-
-pub type Step = submit | next_problem | switch_sort
-
-fn App.take_step(edit self, step: Step) {
-  match step {
-    :submit => @submit()
-    :next_problem => @next_problem()
-    :switch_sort => @switch_sort()
-  }
 }
 
 pub fn Round.sort(self) -> Sort { @kind.operation.sort }
