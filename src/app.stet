@@ -253,6 +253,8 @@ pub fn Round.shown_setting(self) -> Rule {
   if @replay is some(playing) { playing.shown } else { @setting }
 }
 
+pub fn Round.is_gliding(self) -> Bool { @replay is some(playing) and playing.is_gliding() }
+
 fn deal(chooser: Coach, sort: Sort, edit rng: Rng) -> Round {
   kind = chooser.choose(sort, edit rng)
   Round { kind, problem: kind.draw(edit rng) }

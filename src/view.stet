@@ -1,13 +1,13 @@
-// What the screen shows, and what each key does.
+// What the screen shows.
 import extra/term_ui as ui
-import extra/tui { Event, Key, Mods, Run, Style }
+import extra/tui { Run, Style }
 import ./advice
 import ./app { App }
 import ./drawing
 import ./enter_filter { EnterFilter }
+import ./keys
 import ./problem { Sort }
 import ./replay { Replay }
-import ./rule { Part }
 import ./times
 import ./verdict { Verdict }
 
@@ -27,11 +27,6 @@ const answer_columns = 14
 // The blank columns between a graded answer and the true one.
 const answer_gap = 3
 
-// The three sizes of move, in steps.
-const fine = 1
-const coarse = 10
-const leap = 100
-
 const frame_time = 30ms
 
 const strong = Style { bold: true }
@@ -41,47 +36,29 @@ const fair = Style { color: :yellow, bold: true }
 const bad = Style { color: :red, bold: true }
 const key_style = Style { color: :cyan, bold: true }
 
-data Nudge { key: Key, mods: Mods = :plain, part: Part, steps: Int }
-
-const nudges = [
-  Nudge { key: :char('A'), part: :slide, steps: -leap },
-  Nudge { key: :char('a'), part: :slide, steps: -coarse },
-  Nudge { key: :char('s'), part: :slide, steps: -fine },
-  Nudge { key: :char('d'), part: :slide, steps: fine },
-  Nudge { key: :char('f'), part: :slide, steps: coarse },
-  Nudge { key: :char('F'), part: :slide, steps: leap },
-  Nudge { key: :char('H'), part: :cursor, steps: -leap },
-  Nudge { key: :char('h'), part: :cursor, steps: -coarse },
-  Nudge { key: :char('j'), part: :cursor, steps: -fine },
-  Nudge { key: :char('k'), part: :cursor, steps: fine },
-  Nudge { key: :char('l'), part: :cursor, steps: coarse },
-  Nudge { key: :char('L'), part: :cursor, steps: leap },
-  Nudge { key: :left, mods: :shift, part: :cursor, steps: -coarse },
-  Nudge { key: :left, part: :cursor, steps: -fine },
-  Nudge { key: :right, part: :cursor, steps: fine },
-  Nudge { key: :right, mods: :shift, part: :cursor, steps: coarse },
-]
-
 // This runs again after every key or timer, so the state changes only inside a handler. Keeping
 // time needs none, since that comes out the same however often it's done.
 pub fn show(edit app: App, edit enters: EnterFilter) {
   ui.with_size((columns, rows) => {
     is_too_small = columns < min_columns or rows < min_rows
     app.keep_time(ui.elapsed(), is_in_sight: not is_too_small)
-    notice_other_keys(edit enters)
+    stage = keys.stage_of(app, is_too_small)
+    keys.handle(edit app, edit enters, stage)
+    if stage is :replaying and app.round.is_gliding() and ui.every("glide", frame_time) {
+      app.animate()
+    }
+
     if is_too_small {
       ui.text(
         "The rule needs {min_columns} columns and {min_rows} rows. Enlarge the window, or press q."
       )
-
-      if ui.is_pressed(:char('q')) { ui.quit() }
     } else {
-      practice(edit app, edit enters, columns, rows)
+      practice(app, columns, rows)
     }
   })
 }
 
-fn practice(edit app: App, edit enters: EnterFilter, columns: Size, rows: Size) {
+fn practice(app: App, columns: Size, rows: Size) {
   ui.row(padding: (1, 0), () => {
     ui.label("Slide Rule Practice", style: strong)
     ui.spacer()
@@ -106,18 +83,7 @@ fn practice(edit app: App, edit enters: EnterFilter, columns: Size, rows: Size) 
   })
 
   ui.spacer()
-  centered(text_columns, columns, () => ui.row(height: :fixed(key_rows), () => {
-    if app.is_asking_to_quit { return quit_question(edit app) }
-    if ui.is_pressed(:char('q')) { app.ask_to_quit() }
-    if app.round.replay is some(playing) { return replay_keys(edit app, edit enters, playing) }
-    movement_keys(edit app)
-    ui.spacer()
-    if app.round.verdict is none {
-      answer_keys(edit app, edit enters)
-    } else {
-      review_keys(edit app, edit enters)
-    }
-  }))
+  centered(text_columns, columns, () => ui.row(height: :fixed(key_rows), () => key_help(app)))
 }
 
 fn centered(width: Size, columns: Size, children: fn()) {
@@ -210,89 +176,28 @@ fn commentary(playing: Replay) {
   ui.label(move.reason)
 }
 
-// Inside tmux, the number pad's Enter arrives as a line feed, which is Ctrl-J.
-fn is_enter(event: Event) -> Bool { event is :key(:enter, :plain) | :key(:char('j'), :ctrl) }
+fn key_help(app: App) {
+  if app.is_asking_to_quit {
+    return ui.label("Quit? Press y to quit, or n to go on.", style: fair)
+  }
 
-// Whether Enter was pressed, and counts.
-fn is_enter_pressed(edit enters: EnterFilter) -> Bool {
-  var counts = false
-  ui.on_event(event => {
-    if not is_enter(event) { return false }
-    counts = enters.press_enter(ui.elapsed())
-    true
-  })
-
-  counts
-}
-
-// This sees every key, even one that does nothing, and passes it on.
-fn notice_other_keys(edit enters: EnterFilter) {
-  ui.intercept_keys(event => {
-    if event is :key(_, _) and not is_enter(event) { enters.press_other_key() }
-    false
-  })
-}
-
-fn movement_keys(edit app: App) {
-  for nudge in nudges {
-    if ui.is_pressed(nudge.key, mods: nudge.mods) { app.push(nudge.part, nudge.steps) }
+  switch = ("c", other_sort(app.round.sort()))
+  if app.round.replay is some(playing) {
+    step = ("r", if playing.is_at_last_move() { "finish" } else { "next move" })
+    return key_menu([step, ("Esc", "back to your setting"), ("Enter", "next problem")], [switch])
   }
 
   ui.column(() => {
     key_line("slide   ", [("s d", "fine"), ("a f", "coarse"), ("A F", "leap")])
     key_line("cursor  ", [("j k", "fine"), ("h l", "coarse"), ("H L", "leap")])
   })
-}
 
-fn answer_keys(edit app: App, edit enters: EnterFilter) {
-  ui.on_event(event => {
-    char = typed_char(event) else return false
-    app.type_char(char)
-    true
-  })
-
-  // Some terminals send Backspace as Ctrl-H.
-  if ui.is_pressed(:backspace) or ui.is_pressed(:char('h'), mods: :ctrl) { app.erase_char() }
-  if is_enter_pressed(edit enters) { app.submit() }
-  key_menu([("0-9 .", "type"), ("Enter", "check")])
-}
-
-// What an event adds to the answer. Most characters get it refused, since to drop them would turn
-// 3,38 into 338. The e and the x are those of 3e2 and 3x10^2.
-fn typed_char(event: Event) -> Char? {
-  match event {
-    :key(:char(char), :plain) => match char.lower_ascii() {
-      'e' | 'x' => char
-      ' ' | 'a'..='z' => none
-      '!'..='~' => char
-      else => '?'
-    }
-    // This is a character outside ASCII, from a terminal that doesn't send UTF-8.
-    :unknown(bytes) if bytes.utf8() is none and not bytes.starts_with("\x1b") => '?'
-    else => none
+  ui.spacer()
+  if app.round.verdict is none {
+    key_menu([("0-9 .", "type"), ("Enter", "check")])
+  } else {
+    key_menu([("r", "replay"), ("Enter", "next")], [switch])
   }
-}
-
-fn review_keys(edit app: App, edit enters: EnterFilter) {
-  if is_enter_pressed(edit enters) { app.next_problem() }
-  if ui.is_pressed(:char('r')) { app.step_replay() }
-  if ui.is_pressed(:char('c')) { app.switch_sort() }
-  key_menu([("r", "replay"), ("Enter", "next")], [("c", other_sort(app.round.sort()))])
-}
-
-fn replay_keys(edit app: App, edit enters: EnterFilter, playing: Replay) {
-  if playing.is_gliding() and ui.every("glide", frame_time) { app.animate() }
-  if ui.is_pressed(:char('r')) { app.step_replay() }
-  if ui.is_pressed(:escape) { app.stop_replay() }
-  if is_enter_pressed(edit enters) { app.next_problem() }
-  if ui.is_pressed(:char('c')) { app.switch_sort() }
-  keys = [
-    ("r", if playing.is_at_last_move() { "finish" } else { "next move" }),
-    ("Esc", "back to your setting"),
-    ("Enter", "next problem"),
-  ]
-
-  key_menu(keys, [("c", other_sort(app.round.sort()))])
 }
 
 table other_sort(sort: Sort) -> Str {
@@ -300,32 +205,17 @@ table other_sort(sort: Sort) -> Str {
   :chain  => "single problems"
 }
 
-// No other key is taken here, so the library still quits at Ctrl-C and suspends at Ctrl-Z.
-fn quit_question(edit app: App) {
-  ui.on_event(event => {
-    match event {
-      :key(:char('y' | 'Y'), :plain) => ui.quit()
-      :key(:char('n' | 'N') | :escape, :plain) => app.go_on()
-      else => return false
-    }
-
-    true
-  })
-
-  ui.label("Quit? Press y to quit, or n to go on.", style: fair)
-}
-
-fn key_menu(keys: [(Str, Str)], keys_below: [(Str, Str)] = []) {
+fn key_menu(above: [(Str, Str)], below: [(Str, Str)] = []) {
   ui.column(() => {
-    key_line("", keys)
-    key_line("", keys_below + [("q", "quit")])
+    key_line("", above)
+    key_line("", below + [("q", "quit")])
   })
 }
 
 // One row of keys, each with what it does.
-fn key_line(title: Str, keys: [(Str, Str)]) {
+fn key_line(title: Str, listed: [(Str, Str)]) {
   var runs: List<Run> = [Run { text: title }]
-  for at, (key, action) in keys {
+  for at, (key, action) in listed {
     runs.push(Run { text: if at == 0 { key } else { "  {key}" }, style: key_style })
     runs.push(Run { text: " {action}", style: muted })
   }
