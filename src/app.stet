@@ -188,7 +188,7 @@ pub fn App.switch_sort(edit self) {
     @round.sort() != (old @round).sort()
   }
 
-  @move_on(if @round.sort() is :chain { :single } else { :chain })
+  @move_on(@round.sort().other())
 }
 
 fn App.move_on(edit self, sort: Sort) {

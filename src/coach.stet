@@ -33,21 +33,24 @@ pub spec fn Coach.weakness_in(self, zone: Zone) -> Int { @zones.weakness[Int(zon
 // count against the zone only if they're put down to the reading.
 pub spec fn Coach.follows(self, before: Coach, kind: Kind, marks: Grade, slip: Slip?) -> Bool {
   (was_read, was_placed) = (marks.reading is :good, marks.places_off == 0)
-  sort = Int(kind.operation.sort)
   zones_follow = if was_read or slip is some(:reading) {
     @zones.follows(before.zones, Int(kind.zone), was_read)
   } else {
     @zones == before.zones
   }
 
+  operations_follow = every sort: Sort {
+    (now, was) = (@operations[Int(sort)], before.operations[Int(sort)])
+    if sort == kind.operation.sort {
+      now.follows(was, slot_of(kind.operation), was_read and was_placed)
+    } else {
+      now == was
+    }
+  }
+
   zones_follow
+    and operations_follow
     and @magnitudes.follows(before.magnitudes, Int(kind.magnitude), was_placed)
-    and @operations[sort].follows(
-      before.operations[sort],
-      slot_of(kind.operation),
-      was_read and was_placed,
-    )
-    and @operations[1 - sort] == before.operations[1 - sort]
 }
 
 // Whether this topic's weakness went the right way unless it's at its limit, and no other's moved.
@@ -73,7 +76,7 @@ pub fn Coach.choose(self, sort: Sort, edit rng: Rng) -> Kind {
   claim result.operation.sort == sort
 
   Kind {
-    operation: operation_at(sort, @operations[Int(sort)].choose(edit rng)),
+    operation: operations_of(sort)[@operations[Int(sort)].choose(edit rng)],
     zone: Zone.all[@zones.choose(edit rng)],
     magnitude: Magnitude.all[@magnitudes.choose(edit rng)],
   }
@@ -82,20 +85,24 @@ pub fn Coach.choose(self, sort: Sort, edit rng: Rng) -> Kind {
 // Names the weakest zone, magnitude and operation of this sort, leaving out any that's going well.
 pub fn Coach.weak_spots(self, sort: Sort) -> List<Text> {
   var names = List<Text>()
-  if @operations[Int(sort)].weakest() is some(slot) { names.push(operation_at(sort, slot).topic) }
+  if @operations[Int(sort)].weakest() is some(slot) { names.push(operations_of(sort)[slot].topic) }
   if @zones.weakest() is some(slot) { names.push(Zone.all[slot].topic) }
   if @magnitudes.weakest() is some(slot) { names.push(Magnitude.all[slot].topic) }
   names
 }
 
-// The operations are listed by sort, three of each.
-fn slot_of(operation: Operation) -> Slot {
-  claim operation_at(operation.sort, result) == operation
-
-  Int(operation) % 3
+// The operation in each slot of a sort's Topics.
+table operations_of(sort: Sort) -> [Operation; 3] {
+  :single => [:product, :quotient, :root]
+  :chain  => [:pure_chain, :mixed_chain, :index_swap]
 }
 
-fn operation_at(sort: Sort, slot: Slot) -> Operation { Operation.all[3 * Int(sort) + slot] }
+fn slot_of(operation: Operation) -> Slot {
+  claim operations_of(operation.sort)[result] == operation
+  claim never panics
+
+  operations_of(operation.sort).find(operation) else panic("every operation has a slot")
+}
 
 fn Topics.record(edit self, slot: Slot, is_miss: Bool) {
   // A miss adds to a topic's weight and a success takes from it, until it's at its limit.

@@ -7,7 +7,14 @@ import ./solution
 
 pub type Problem = product(Number, Number) | quotient(Number, Number) | root(Number) | chain(Chain)
 
-pub type Sort = single | chain
+pub table Sort | plural: Str {
+  single       | "single problems"
+  chain        | "chains"
+}
+
+pub fn Sort.other(self) -> Sort {
+  if self is :chain { :single } else { :chain }
+}
 
 // What a problem gives practice in. A mixed chain has both × and ÷, and is an index swap if its
 // replay swaps one.

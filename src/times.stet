@@ -60,11 +60,6 @@ pub fn Times.average(self, sort: Sort) -> Seconds? {
 
 // The line that follows the score, if any problem earned full marks.
 pub fn Times.summary(self) -> Text? {
-  averages = Sort.all.filter_map(sort => "{plural(sort)} {minutes_and_seconds(try @average(sort))}")
+  averages = Sort.all.filter_map(sort => "{sort.plural} {minutes_and_seconds(try @average(sort))}")
   if averages.is_empty() { none } else { "Average time with full marks: {averages.join(", ")}" }
-}
-
-table plural(sort: Sort) -> Str {
-  :single => "single problems"
-  :chain  => "chains"
 }

@@ -6,7 +6,6 @@ import ./app { App }
 import ./drawing
 import ./enter_filter { EnterFilter }
 import ./keys
-import ./problem { Sort }
 import ./replay { Replay }
 import ./times
 import ./verdict { Verdict }
@@ -181,7 +180,7 @@ fn key_help(app: App) {
     return ui.label("Quit? Press y to quit, or n to go on.", style: fair)
   }
 
-  switch = ("c", other_sort(app.round.sort()))
+  switch = ("c", app.round.sort().other().plural)
   if app.round.replay is some(playing) {
     step = ("r", if playing.is_at_last_move() { "finish" } else { "next move" })
     return key_menu([step, ("Esc", "back to your setting"), ("Enter", "next problem")], [switch])
@@ -198,11 +197,6 @@ fn key_help(app: App) {
   } else {
     key_menu([("r", "replay"), ("Enter", "next")], [switch])
   }
-}
-
-table other_sort(sort: Sort) -> Str {
-  :single => "chains"
-  :chain  => "single problems"
 }
 
 fn key_menu(above: [(Str, Str)], below: [(Str, Str)] = []) {
