@@ -1,5 +1,5 @@
 // The words that the learner is given before and after answering. Each line fits in 66 columns.
-import ./grade { Grade, Length }
+import ./grade { Grade, NumberCount }
 import ./number { Number }
 import ./problem { Problem }
 import ./verdict { Slip, Verdict }
@@ -31,7 +31,7 @@ pub fn on_refusal(typed: Str) -> Str {
   "Type your answer first, as a number above zero."
 }
 
-pub fn on_reading(verdict: Verdict, truth: Number, length: Length) -> Text {
+pub fn on_reading(verdict: Verdict, truth: Number, count: NumberCount) -> Text {
   error = grade.percent_error(verdict.answer.digits, truth.digits)
   if error.abs() < 0.05 { return "spot on" }
 
@@ -39,7 +39,7 @@ pub fn on_reading(verdict: Verdict, truth: Number, length: Length) -> Text {
   side = if error > 0.0 { "high" } else { "low" }
   match verdict.grade.reading {
     :good => "good, {size}% {side}"
-    :close => "close, {past(length.good_tolerance, size)}% {side}"
+    :close => "close, {past(count.good_tolerance, size)}% {side}"
     :misread => "the digits are {past(grade.close_tolerance, size)}% {side}"
   }
 }

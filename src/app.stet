@@ -47,7 +47,7 @@ pub type App {
     is_numeral(@round.typed)
       and verdict.answer.is_cut_from(value_of(@round.typed))
       and verdict.grade
-        == grade.judge(verdict.answer, @round.problem.truth(), @round.problem.length())
+        == grade.judge(verdict.answer, @round.problem.truth(), @round.problem.number_count())
   }
 
   // The score, the weak spots and the averages move only when an answer is graded, and then by its

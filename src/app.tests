@@ -71,7 +71,7 @@ test "a chain's full reading mark allows 0.8% for three numbers, and 1.0% for fo
   app.answer(answer)
   verdict = app.round.verdict else panic("it wasn't graded")
   expect "{app.score}" == "Reading {reading}/1   Decimal 1/1"
-  expect advice.on_reading(verdict, problem.answer(), problem.length()) == said
+  expect advice.on_reading(verdict, problem.answer(), problem.number_count()) == said
 }
 
 test "a chain's point is judged across a power of ten, and a comma is refused at no cost" {
@@ -180,8 +180,8 @@ test "whatever is typed, the blame fits where the hairline was" {
 
       // A careful setting is within two columns, and the closest ticks are four apart. A chain's
       // limit is given exactly.
-      (on, off) = match problem.length() {
-        :single => (2.0, 4.0)
+      (on, off) = match problem.number_count() {
+        :one_or_two => (2.0, 4.0)
         :three => (4.49, 4.51)
         :four => (5.99, 6.01)
       }

@@ -10,10 +10,10 @@ import ./number { Digits, Number }
 // `good_tolerance` is what the full reading mark allows, in thousandths, of which a column is 1.15.
 // It's the setting's tolerance and the rounding of a reading to three digits, which can take two
 // columns. So a true reading of a hairline that's on the value earns the mark.
-pub table Length | setting_tolerance: F64 | good_tolerance: Int {
-  single         | 3.0                    | 6
-  three          | 4.5                    | 8
-  four           | 6.0                    | 10
+pub table NumberCount | setting_tolerance: F64 | good_tolerance: Int {
+  one_or_two          | 3.0                    | 6
+  three               | 4.5                    | 8
+  four                | 6.0                    | 10
 }
 
 // What half a reading mark allows, in thousandths.
@@ -36,10 +36,10 @@ pub fn Grade.is_decimal_right(self) -> Bool { @places_off == 0 }
 // The true answer's first six digits, and whether they're the whole of it.
 pub data Truth { value: Number, is_exact: Bool }
 
-pub fn judge(answer: Number, truth: Truth, length: Length) -> Grade {
+pub fn judge(answer: Number, truth: Truth, count: NumberCount) -> Grade {
   // An answer that's near the exact one earns its marks, even across a power of ten, and whatever
   // was cut off after the sixth digit of `truth`.
-  claim if counts_as_good(answer, truth, length) { result.reading is :good }
+  claim if counts_as_good(answer, truth, count) { result.reading is :good }
   claim if counts_as_between(answer, truth, 980, 1020) { result.reading is not :misread }
   claim if may_be_between(answer, truth.value, 500, 2000) { result.is_decimal_right() }
 
@@ -48,25 +48,25 @@ pub fn judge(answer: Number, truth: Truth, length: Length) -> Grade {
   claim if result.is_decimal_right() {
     is_between(answer, truth.value, 200, 5000)
       and (result.reading is :misread or counts_as_between(answer, truth, 980, 1020))
-      and (result.reading is not :good or counts_as_good(answer, truth, length))
+      and (result.reading is not :good or counts_as_good(answer, truth, count))
   }
 
   Grade {
-    reading: judge_digits(answer.digits, truth, length),
+    reading: judge_digits(answer.digits, truth, count),
     places_off: answer.exponent + carry(answer.digits, truth.value.digits) - truth.value.exponent,
   }
 }
 
 // Moving an answer's point leaves its reading grade alone, and is counted place for place.
-pub proof fn grades_are_separate(answer: Number, moved: Number, truth: Truth, length: Length) {
+pub proof fn grades_are_separate(answer: Number, moved: Number, truth: Truth, count: NumberCount) {
   require moved.digits == answer.digits
-  claim judge(moved, truth, length).reading == judge(answer, truth, length).reading
-  claim judge(moved, truth, length).places_off - judge(answer, truth, length).places_off
+  claim judge(moved, truth, count).reading == judge(answer, truth, count).reading
+  claim judge(moved, truth, count).places_off - judge(answer, truth, count).places_off
     == moved.exponent - answer.exponent
 }
 
-pub fn judge_digits(answer: Digits, truth: Truth, length: Length) -> Reading {
-  if is_within(answer, truth, length.good_tolerance) { return :good }
+pub fn judge_digits(answer: Digits, truth: Truth, count: NumberCount) -> Reading {
+  if is_within(answer, truth, count.good_tolerance) { return :good }
   if is_within(answer, truth, close_tolerance) { :close } else { :misread }
 }
 
@@ -127,9 +127,9 @@ spec fn counts_as_between(answer: Number, truth: Truth, low: Int, high: Int) -> 
   }
 }
 
-spec fn counts_as_good(answer: Number, truth: Truth, length: Length) -> Bool {
-  match length {
-    :single => counts_as_between(answer, truth, 994, 1006)
+spec fn counts_as_good(answer: Number, truth: Truth, count: NumberCount) -> Bool {
+  match count {
+    :one_or_two => counts_as_between(answer, truth, 994, 1006)
     :three => counts_as_between(answer, truth, 992, 1008)
     :four => counts_as_between(answer, truth, 990, 1010)
   }

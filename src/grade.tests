@@ -1,8 +1,11 @@
 import ./helpers { Exponent, as_float, written }
 
 fn marks(answer: Str, truth: Str) -> (Reading, Int) {
-  grade =
-    judge(written(answer), Truth { value: written(truth), is_exact: each(true, false) }, :single)
+  grade = judge(
+    written(answer),
+    Truth { value: written(truth), is_exact: each(true, false) },
+    :one_or_two,
+  )
   (grade.reading, grade.places_off)
 }
 
@@ -41,7 +44,7 @@ test "wrong digits don't excuse a wrong point" {
 test "grades follow the ratio of the values" (a: Digits, t: Digits, power: Exponent) {
   answer = Number { digits: a, exponent: power + each(-2..=2) }
   truth = Number { digits: t, exponent: power }
-  grade = judge(answer, Truth { value: truth, is_exact: each(true, false) }, each(Length.all))
+  grade = judge(answer, Truth { value: truth, is_exact: each(true, false) }, each(NumberCount.all))
   ratio = as_float(answer) / as_float(truth)
   if 0.501 < ratio < 1.999 { expect grade.is_decimal_right() }
   if not (0.199 < ratio < 5.001) { expect not grade.is_decimal_right() }

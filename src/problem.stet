@@ -1,7 +1,7 @@
 // The problems that are set, and how one of a given kind is made.
 import random { Rng }
 import ./chain { Chain }
-import ./grade { Length, Truth }
+import ./grade { NumberCount, Truth }
 import ./number { Digits, Number }
 import ./solution
 
@@ -35,8 +35,8 @@ pub table Zone | topic: Str {
 }
 
 // How far the numbers are from 1, which is what makes the point hard to place. The columns are the
-// least and greatest exponents of the first operand, and of each other.
-pub table Magnitude | topic: Str                   | first: (Int, Int) | second: (Int, Int) {
+// least and greatest exponents of the first operand, and of each later one.
+pub table Magnitude | topic: Str                   | first: (Int, Int) | later: (Int, Int) {
   plain             | "the point in plain numbers" | (0, 1)            | (0, 1)
   large             | "the point in large numbers" | (2, 4)            | (0, 1)
   small             | "the point in small numbers" | (-3, -1)          | (-2, 1)
@@ -89,11 +89,11 @@ pub fn Problem.truth(self) -> Truth {
   Truth { value, is_exact }
 }
 
-pub fn Problem.length(self) -> Length {
+pub fn Problem.number_count(self) -> NumberCount {
   claim (result is :three) == (self is :chain(chain) and chain.numbers.size == 3)
   claim (result is :four) == (self is :chain(chain) and chain.numbers.size == 4)
 
-  :chain(chain) = self else return :single
+  :chain(chain) = self else return :one_or_two
   if chain.numbers.size == 3 { :three } else { :four }
 }
 
@@ -123,7 +123,7 @@ pub fn Kind.draw(self, edit rng: Rng) -> Problem {
 fn Kind.draw_single(self, edit rng: Rng, make: fn(Number, Number) -> Problem) -> Problem {
   loop {
     first = draw_operand(edit rng, @magnitude.first)
-    second = draw_operand(edit rng, @magnitude.second)
+    second = draw_operand(edit rng, @magnitude.later)
     problem = make(first, second)
     if first.digits != second.digits and zone_of(problem.answer().digits) == @zone {
       return problem
@@ -143,7 +143,7 @@ fn Kind.draw_chain(self, edit rng: Rng) -> Chain {
 
   loop {
     var numbers: List<Number> = [draw_operand(edit rng, @magnitude.first)]
-    for _ in 1..size { numbers.push(draw_operand(edit rng, @magnitude.second)) }
+    for _ in 1..size { numbers.push(draw_operand(edit rng, @magnitude.later)) }
     chain = Chain { numbers, factor_count }
     answer = chain.truth().value
     if Set.of(numbers.map(operand => operand.digits)).size == size

@@ -25,7 +25,7 @@ pub fn moves(problem: Problem) -> List<Move> {
     reason: "The rule gives only the digits.",
   })
 
-  places_off = grade.judge(reading, problem.truth(), problem.length()).places_off
+  places_off = grade.judge(reading, problem.truth(), problem.number_count()).places_off
   placed = Number { ..reading, exponent: reading.exponent - places_off }
   all_moves.push(Move { setting, action: "Place the point: {placed}", reason: estimate(problem) })
   all_moves

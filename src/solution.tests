@@ -1,5 +1,5 @@
 import random
-import ./grade { Grade, Length }
+import ./grade { Grade, NumberCount }
 import ./helpers { as_float, chain_of, problems_of_every_kind, written }
 import ./problem { Kind }
 
@@ -145,7 +145,7 @@ test "each move shifts one part, and the last gives a perfect answer" (kind: Kin
   }
 
   answer = written(last_action.trim_prefix("Place the point: "))
-  expect grade.judge(answer, problem.truth(), problem.length())
+  expect grade.judge(answer, problem.truth(), problem.number_count())
     == Grade { reading: :good, places_off: 0 }
 }
 
@@ -160,7 +160,7 @@ fn readings_near_each_step() -> List<List<Number>> {
 
 fn all_good(readings: [Number], value: Number) -> Bool {
   truth = grade.Truth { value, is_exact: true }  // This gives no benefit of the doubt.
-  readings.all(reading => grade.judge_digits(reading.digits, truth, :single) is :good)
+  readings.all(reading => grade.judge_digits(reading.digits, truth, :one_or_two) is :good)
 }
 
 test "for every problem, the proper setting earns the reading mark, even a column out" {
@@ -186,7 +186,7 @@ test "for every problem, the proper setting earns the reading mark, even a colum
 // A number that's set within a column of the nearest is at most one and a half from its place, and
 // an index is set exactly. So the hairline ends within that much of the answer for each number.
 test "for every chain, a true reading earns the full mark if each number is within a column" {
-  (length, columns_out) = each((Length.three, 4.5), (Length.four, 6.0))
+  (count, columns_out) = each((NumberCount.three, 4.5), (NumberCount.four, 6.0))
   for step in 0..=rule.length {
     reading = Rule { cursor: step }.reading(:d) else panic("D is missing")
     unrounded = written(10.0.pow(F64(step) / 2000.0).to_fixed(5))
@@ -194,7 +194,7 @@ test "for every chain, a true reading earns the full mark if each number is with
       value = written(10.0.pow(furthest / 2000.0).to_fixed(9))
       truth = grade.Truth { value, is_exact: true }
       expect [reading, unrounded].all(
-        seen => grade.judge_digits(seen.digits, truth, length) is :good
+        seen => grade.judge_digits(seen.digits, truth, count) is :good
       )
     }
   }
@@ -246,8 +246,8 @@ test "doing what each move says sets the rule just as the replay does, and gives
 
     // The hairline is over the answer's digits, whichever end of D it's near.
     decades_out = as_float(problem.answer()).log10() - F64(obeyed.cursor) / 2000.0
-    (columns, error) = match problem.length() {
-      :single => (1.01, 0.004)
+    (columns, error) = match problem.number_count() {
+      :one_or_two => (1.01, 0.004)
       :three => (1.51, 0.0045)
       :four => (2.01, 0.005)
     }

@@ -12,17 +12,17 @@ pub data Verdict { answer: Number, grade: Grade, slip: Slip? }
 
 // `setting` is the rule as the learner left it.
 pub fn Verdict.new(answer: Number, problem: Problem, setting: Rule) -> Verdict {
-  marks = grade.judge(answer, problem.truth(), problem.length())
+  marks = grade.judge(answer, problem.truth(), problem.number_count())
   slip: Slip? = if marks.reading is :good { none } else { slip_behind(answer, problem, setting) }
   Verdict { answer, grade: marks, slip }
 }
 
 fn slip_behind(answer: Number, problem: Problem, setting: Rule) -> Slip {
-  length = problem.length()
-  if setting.steps_from(problem.answer()) <= length.setting_tolerance { return :reading }
+  count = problem.number_count()
+  if setting.steps_from(problem.answer()) <= count.setting_tolerance { return :reading }
   if problem is :root(radicand) {
     other_root = Problem.root(radicand.times(Number(10, 0))).truth()
-    if grade.judge_digits(answer.digits, other_root, length) is not :misread { return :wrong_half }
+    if grade.judge_digits(answer.digits, other_root, count) is not :misread { return :wrong_half }
   }
 
   :setting

@@ -161,7 +161,7 @@ fn feedback(app: App, verdict: Verdict) {
   problem = app.round.problem
   line([
     reading,
-    Run { text: "  {advice.on_reading(verdict, problem.answer(), problem.length())}" },
+    Run { text: "  {advice.on_reading(verdict, problem.answer(), problem.number_count())}" },
     Run { text: "   Time {times.minutes_and_seconds(app.round.seconds())}" },
   ])
   line([decimal, Run { text: "  {advice.on_decimal(verdict.grade)}" }])
