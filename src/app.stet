@@ -41,8 +41,8 @@ pub type App {
   // Every problem that has been answered counts exactly once.
   claim @score.answered == if @round.verdict is none { @round_number - 1 } else { @round_number }
 
-  // A grade is always for the number that was typed, against the answer to the problem that was
-  // set.
+  // A grade is always for the number that was typed, against the true value of the problem that
+  // was set.
   claim if @round.verdict is some(verdict) {
     is_numeral(@round.typed)
       and verdict.answer.is_cut_from(value_of(@round.typed))
@@ -110,7 +110,7 @@ pub type App {
   // A problem is of the sort whose weak spots it moves.
   claim (@round.problem is :chain(_)) == (@round.sort() is :chain)
 
-  // The replay never gives the answer away.
+  // The replay never gives the true value away.
   claim @round.replay is none or @round.verdict is not none
 
 pub fn App.new(seed: i128, sort: Sort = :single) -> App {
@@ -197,8 +197,8 @@ fn App.move_on(edit self, sort: Sort) {
   @round_number += 1
 }
 
-// Starts the replay, goes on to its next move, or ends it after the last. It would give the answer
-// away, so it waits until the problem has been graded.
+// Starts the replay, goes on to its next move, or ends it after the last. It would give the true
+// value away, so it waits until the problem has been graded.
 pub fn App.step_replay(edit self) {
   if @round.verdict is none { return }
   edit playing = @round.replay else {

@@ -71,7 +71,7 @@ test "a chain's full reading mark allows 0.8% for three numbers, and 1.0% for fo
   app.answer(answer)
   verdict = app.round.verdict else panic("it wasn't graded")
   expect "{app.score}" == "Reading {reading}/1   Decimal 1/1"
-  expect advice.on_reading(verdict, problem.answer(), problem.number_count()) == said
+  expect advice.on_reading(verdict, problem.truth().value, problem.number_count()) == said
 }
 
 test "a chain's point is judged across a power of ten, and a comma is refused at no cost" {
@@ -158,7 +158,7 @@ test "a learner who set the rule properly is never blamed for the setting" {
     proper = solution.moves(problem).last() else panic("there's no replay")
     var app = App.working_on(problem)
     app.round.setting = proper.setting
-    app.answer("{problem.answer().times(written("1.05"))}")
+    app.answer("{problem.truth().value.times(written("1.05"))}")
     expect app.round.verdict is some(verdict) and verdict.slip == :reading
   }
 }
@@ -166,7 +166,7 @@ test "a learner who set the rule properly is never blamed for the setting" {
 test "whatever is typed, the blame fits where the hairline was" {
   set_time_limit(120s)
   for problem in problems_of_every_kind() {
-    truth = problem.answer()
+    truth = problem.truth().value
     place = as_float(truth).log10() * 2000.0
     for nudge in -8..=8 {
       step = place.round().to_int_clamped(-100_000, 100_000) + nudge
@@ -198,7 +198,7 @@ test "whatever is typed, the blame fits where the hairline was" {
 test "a learner who misses only roots is given mostly roots" {
   var app = App.new(7), roots = 0
   for _ in 0..300 {
-    truth = app.round.problem.answer()
+    truth = app.round.problem.truth().value
     is_root = app.round.problem is :root(_)
     if is_root { roots += 1 }
     app.answer("{if is_root { truth.times(written("1.3")) } else { truth }}")
@@ -211,7 +211,7 @@ test "a learner who misses only roots is given mostly roots" {
 test "a learner who misses only index swaps is given mostly those" {
   var app = App.new(7, :chain), swaps = 0
   for _ in 0..300 {
-    truth = app.round.problem.answer()
+    truth = app.round.problem.truth().value
     is_swap = kind_of(app.round.problem).operation is :index_swap
     if is_swap { swaps += 1 }
     app.answer("{if is_swap { truth.times(written("1.3")) } else { truth }}")
@@ -230,7 +230,7 @@ fn kind_of(problem: Problem) -> Kind {
     :chain(chain) => (topic_of(chain), chain.numbers[0])
   }
 
-  zone: Zone = match problem.answer().digits / 100_000 {
+  zone: Zone = match problem.truth().value.digits / 100_000 {
     1 => :low
     2..=3 => :middle
     else => :high
@@ -255,7 +255,7 @@ test "a learner's weak zone and size of number come up most, and every kind stil
     expect app.round.kind == kind
     dealt.push(kind)
 
-    var answer = app.round.problem.answer()
+    var answer = app.round.problem.truth().value
     app.push(:cursor, rule.Scale.d.position_of(answer))
     if kind.zone == weak_zone { answer = answer.times(written("1.3")) }
     if kind.magnitude == weak_size { answer.exponent += 1 }
@@ -273,7 +273,7 @@ test "a long session keeps its score" {
   var app = App.new(1)
   for round in 0..300 {
     factor = ["1", "1.01", "11"][round % 3]
-    app.answer("{app.round.problem.answer().times(written(factor))}")
+    app.answer("{app.round.problem.truth().value.times(written(factor))}")
     app.next_problem()
   }
 

@@ -19,19 +19,19 @@ spec fn product_of(numbers: [Number]) -> Exact {
 
 // Multiplying back by the divisors doesn't pass the product of the factors, but would with one more
 // in the sixth digit.
-pub spec fn Chain.has_answer(self, answer: Number) -> Bool {
+pub spec fn Chain.has_value(self, truth: Number) -> Bool {
   divisor = product_of(@divisors())
-  product_of(@factors()).is_in(answer.value().times(divisor), answer.next_value().times(divisor))
+  product_of(@factors()).is_in(truth.value().times(divisor), truth.next_value().times(divisor))
 }
 
-pub spec fn Chain.has_exact_answer(self, answer: Number) -> Bool {
-  product_of(@factors()).equals(answer.value().times(product_of(@divisors())))
+pub spec fn Chain.has_exact_value(self, truth: Number) -> Bool {
+  product_of(@factors()).equals(truth.value().times(product_of(@divisors())))
 }
 
 // Keeps the chain as one fraction, so that nothing is cut before its only division.
 pub fn Chain.truth(self) -> Truth {
-  claim @has_answer(result.value)
-  claim result.is_exact == @has_exact_answer(result.value)
+  claim @has_value(result.value)
+  claim result.is_exact == @has_exact_value(result.value)
 
   divide(multiply(@factors()), multiply(@divisors()))
 }

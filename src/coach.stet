@@ -66,7 +66,7 @@ pub fn Coach.record(edit self, kind: Kind, marks: Grade, slip: Slip?) {
   is_misread = marks.reading is not :good
   is_misplaced = not marks.is_decimal_right()
 
-  // A wrong setting says nothing of how well the answer's part of D is read.
+  // A wrong setting says nothing of how well the true value's part of D is read.
   if not is_misread or slip is some(:reading) { @zones.record(Int(kind.zone), is_misread) }
   @magnitudes.record(Int(kind.magnitude), is_misplaced)
   @operations[Int(kind.operation.sort)].record(slot_of(kind.operation), is_misread or is_misplaced)

@@ -52,7 +52,7 @@ pub fn Desk.press_after(edit self, time: Duration, keys: Str) {
 // Presses Enter for the next problem, after a second's pause so that it counts.
 pub fn Desk.move_on(edit self) { @press_after(1s, "\r") }
 
-pub fn Desk.truth(self) -> Number { @app.round.problem.answer() }
+pub fn Desk.truth(self) -> Number { @app.round.problem.truth().value }
 
 pub fn Desk.answer_times(edit self, factor: Str) { @press("{@truth().times(written(factor))}\r") }
 

@@ -1,4 +1,5 @@
-// Judges an answer twice: once for its digits, and once for its decimal point.
+// Judges an answer twice: once for its digits, and once for its decimal point. Throughout the code,
+// an answer is what the learner typed, and the truth is what the problem is really worth.
 import ./number { Digits, Number }
 
 // How many numbers a problem has to set, and how much error that allows.
@@ -33,11 +34,11 @@ pub data Grade {
 
 pub fn Grade.is_decimal_right(self) -> Bool { @places_off == 0 }
 
-// The true answer's first six digits, and whether they're the whole of it.
+// The true value's first six digits, and whether they're the whole of it.
 pub data Truth { value: Number, is_exact: Bool }
 
 pub fn judge(answer: Number, truth: Truth, count: NumberCount) -> Grade {
-  // An answer that's near the exact one earns its marks, even across a power of ten, and whatever
+  // An answer that's near the exact value earns its marks, even across a power of ten, and whatever
   // was cut off after the sixth digit of `truth`.
   claim if counts_as_good(answer, truth, count) { result.reading is :good }
   claim if counts_as_between(answer, truth, 980, 1020) { result.reading is not :misread }
@@ -74,7 +75,7 @@ fn is_within(answer: Digits, truth: Truth, tolerance: Int) -> Bool {
   (given, wanted) = side_by_side(answer, truth.value.digits)
   if truth.is_exact { return 1000 * (given - wanted).abs() <= tolerance * wanted }
 
-  // The exact answer may be almost one more in its sixth digit, and the learner gets the benefit of
+  // The exact value may be almost one more in its sixth digit, and the learner gets the benefit of
   // that doubt.
   sixth_digit = if carry(answer, truth.value.digits) == 1 { 10 } else { 1 }
   (1000 - tolerance) * wanted <= 1000 * given < (1000 + tolerance) * (wanted + sixth_digit)

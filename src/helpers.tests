@@ -21,7 +21,7 @@ pub fn topic_of(chain: Chain) -> Operation {
 
 pub fn as_float(value: Number) -> F64 { F64(value.digits) * 10.0.powi(value.exponent - 5) }
 
-// Twenty problems of each kind, after some whose answers are at or near an end of D.
+// Twenty problems of each kind, after some whose values are at or near an end of D.
 pub fn problems_of_every_kind() -> List<Problem> {
   var rng = random.new(1)
   var problems: List<Problem> = [

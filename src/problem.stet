@@ -27,7 +27,7 @@ pub table Operation | sort: Sort | topic: Str {
   index_swap        | :chain     | "index swaps"
 }
 
-// The part of D where the answer is read. Each is divided differently.
+// The part of D where the true value is read. Each is divided differently.
 pub table Zone | topic: Str {
   low          | "reading 1–2"
   middle       | "reading 2–4"
@@ -44,49 +44,44 @@ pub table Magnitude | topic: Str                   | first: (Int, Int) | later: 
 
 pub data Kind { operation: Operation, zone: Zone, magnitude: Magnitude }
 
-pub spec fn Problem.has_answer(self, answer: Number) -> Bool {
+pub spec fn Problem.has_value(self, truth: Number) -> Bool {
   match self {
-    :product(a, b) => answer.is_product_of(a, b)
-    :quotient(a, b) => answer.is_quotient_of(a, b)
-    :root(a) => answer.is_root_of(a)
-    :chain(chain) => chain.has_answer(answer)
+    :product(a, b) => truth.is_product_of(a, b)
+    :quotient(a, b) => truth.is_quotient_of(a, b)
+    :root(a) => truth.is_root_of(a)
+    :chain(chain) => chain.has_value(truth)
   }
 }
 
-spec fn Problem.has_exact_answer(self, answer: Number) -> Bool {
+spec fn Problem.has_exact_value(self, truth: Number) -> Bool {
   match self {
-    :product(a, b) => answer.value().equals(a.value().times(b.value()))
-    :quotient(a, b) => a.value().equals(answer.value().times(b.value()))
-    :root(a) => a.value().equals(answer.value().times(answer.value()))
-    :chain(chain) => chain.has_exact_answer(answer)
-  }
-}
-
-pub fn Problem.answer(self) -> Number {
-  // It's the exact answer, cut off after six significant digits.
-  claim @has_answer(result)
-
-  match self {
-    :product(a, b) => a.times(b)
-    :quotient(a, b) => a.divided_by(b)
-    :root(a) => a.square_root()
-    :chain(chain) => chain.truth().value
+    :product(a, b) => truth.value().equals(a.value().times(b.value()))
+    :quotient(a, b) => a.value().equals(truth.value().times(b.value()))
+    :root(a) => a.value().equals(truth.value().times(truth.value()))
+    :chain(chain) => chain.has_exact_value(truth)
   }
 }
 
 pub fn Problem.truth(self) -> Truth {
-  claim result.value == @answer()
-  claim result.is_exact == @has_exact_answer(result.value)
+  // It's the exact value, cut off after six significant digits.
+  claim @has_value(result.value)
+  claim result.is_exact == @has_exact_value(result.value)
 
-  value = @answer()
-  is_exact = match self {
-    :product(a, b) => value.is_exact_product_of(a, b)
-    :quotient(a, b) => a.is_exact_product_of(value, b)
-    :root(a) => a.is_exact_product_of(value, value)
-    :chain(chain) => chain.truth().is_exact
+  match self {
+    :product(a, b) => {
+      value = a.times(b)
+      Truth { value, is_exact: value.is_exact_product_of(a, b) }
+    }
+    :quotient(a, b) => {
+      value = a.divided_by(b)
+      Truth { value, is_exact: a.is_exact_product_of(value, b) }
+    }
+    :root(a) => {
+      value = a.square_root()
+      Truth { value, is_exact: a.is_exact_product_of(value, value) }
+    }
+    :chain(chain) => chain.truth()
   }
-
-  Truth { value, is_exact }
 }
 
 pub fn Problem.number_count(self) -> NumberCount {
@@ -119,19 +114,19 @@ pub fn Kind.draw(self, edit rng: Rng) -> Problem {
   }
 }
 
-// Draws problems until one's answer is in the right zone, as about one in three is.
+// Draws problems until one's value is in the right zone, as about one in three is.
 fn Kind.draw_single(self, edit rng: Rng, make: fn(Number, Number) -> Problem) -> Problem {
   loop {
     first = draw_operand(edit rng, @magnitude.first)
     second = draw_operand(edit rng, @magnitude.later)
     problem = make(first, second)
-    if first.digits != second.digits and zone_of(problem.answer().digits) == @zone {
+    if first.digits != second.digits and zone_of(problem.truth().value.digits) == @zone {
       return problem
     }
   }
 }
 
-// The signs are chosen once, so that a pattern whose answers are often too large or too small comes
+// The signs are chosen once, so that a pattern whose values are often too large or too small comes
 // up no less.
 fn Kind.draw_chain(self, edit rng: Rng) -> Chain {
   size = rng.between(3, 4)
@@ -145,10 +140,10 @@ fn Kind.draw_chain(self, edit rng: Rng) -> Chain {
     var numbers: List<Number> = [draw_operand(edit rng, @magnitude.first)]
     for _ in 1..size { numbers.push(draw_operand(edit rng, @magnitude.later)) }
     chain = Chain { numbers, factor_count }
-    answer = chain.truth().value
+    value = chain.truth().value
     if Set.of(numbers.map(operand => operand.digits)).size == size
-        and -3 <= answer.exponent < 6
-        and zone_of(answer.digits) == @zone
+        and -3 <= value.exponent < 6
+        and zone_of(value.digits) == @zone
         and solution.swaps_index(chain) == (@operation is :index_swap) {
       return chain
     }

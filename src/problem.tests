@@ -1,15 +1,15 @@
 import ./helpers { as_float, chain_of, topic_of, written }
 
-test "each problem is written with its sign, and has its answer" {
+test "each problem is written with its sign, and has its value" {
   product = Problem.product(written("23.4"), written("0.0317"))
-  expect "{product}" == "23.4 × 0.0317" and product.answer() == written("0.74178")
+  expect "{product}" == "23.4 × 0.0317" and product.truth().value == written("0.74178")
   quotient = Problem.quotient(written("100"), written("0.8"))
-  expect "{quotient}" == "100 ÷ 0.8" and quotient.answer() == written("125")
+  expect "{quotient}" == "100 ÷ 0.8" and quotient.truth().value == written("125")
   root = Problem.root(written("0.4"))
-  expect "{root}" == "√0.4" and root.answer() == written("0.632455")
+  expect "{root}" == "√0.4" and root.truth().value == written("0.632455")
 }
 
-test "an answer is exact just if nothing was cut from it" {
+test "a true value is exact just if nothing was cut from it" {
   (problem, is_exact) = each(
     (Problem.product(written("999"), written("0.998")), true),
     (Problem.product(written("1.001"), written("1.001")), false),
@@ -20,7 +20,7 @@ test "an answer is exact just if nothing was cut from it" {
     (Problem.root(written("0.144")), false),
   )
 
-  expect problem.truth() == Truth { value: problem.answer(), is_exact }
+  expect problem.truth().is_exact == is_exact
 }
 
 test "a problem is of the kind that was asked for" (kind: Kind, seed: u32) {
@@ -36,9 +36,9 @@ test "a problem is of the kind that was asked for" (kind: Kind, seed: u32) {
   expect operation == kind.operation
   expect operands.all(operand => operand.rounded(3) == operand and operand.digits != 100_000)
   expect match kind.zone {
-    :low => problem.answer().digits is 100_000..=199_999
-    :middle => problem.answer().digits is 200_000..=399_999
-    :high => problem.answer().digits is 400_000..=999_999
+    :low => problem.truth().value.digits is 100_000..=199_999
+    :middle => problem.truth().value.digits is 200_000..=399_999
+    :high => problem.truth().value.digits is 400_000..=999_999
   }
 
   expect match kind.magnitude {

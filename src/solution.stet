@@ -238,6 +238,8 @@ fn is_near(a: Number, b: Number) -> Bool {
   a.is_below(b.times(three)) and b.is_below(a.times(three))
 }
 
-fn about(rough: Problem) -> Text { "As a guide, {rough} is about {rough.answer().rounded(2)}." }
+fn about(rough: Problem) -> Text {
+  "As a guide, {rough} is about {rough.truth().value.rounded(2)}."
+}
 
 fn root_of_square(power: Int) -> Text { "√{Number(1, 2 * power)} = {Number(1, power)}" }

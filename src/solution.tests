@@ -245,7 +245,7 @@ test "doing what each move says sets the rule just as the replay does, and gives
     expect written(digits.replace("-", "")).digits == written("{answer.to_fixed(12)}").digits
 
     // The hairline is over the answer's digits, whichever end of D it's near.
-    decades_out = as_float(problem.answer()).log10() - F64(obeyed.cursor) / 2000.0
+    decades_out = as_float(problem.truth().value).log10() - F64(obeyed.cursor) / 2000.0
     (columns, error) = match problem.number_count() {
       :one_or_two => (1.01, 0.004)
       :three => (1.51, 0.0045)
@@ -253,7 +253,7 @@ test "doing what each move says sets the rule just as the replay does, and gives
     }
 
     expect (decades_out - decades_out.round()).abs() * 2000.0 < columns
-    expect (answer / as_float(problem.answer()) - 1.0).abs() < error
+    expect (answer / as_float(problem.truth().value) - 1.0).abs() < error
   }
 }
 
@@ -293,7 +293,7 @@ fn is_rounded(rough: F64, exact: Number) -> Bool {
 test "the estimate is true, is about the problem that was set, and is enough to place the point" {
   for problem in problems_of_every_kind() {
     guide = script(problem).last() else panic("there's no replay")
-    truth = as_float(problem.answer())
+    truth = as_float(problem.truth().value)
     match problem {
       :product(a, b) | :quotient(a, b) => {
         [x, y, rough] = numbers_in(guide) else panic("{guide} isn't an estimate")

@@ -19,7 +19,7 @@ pub fn Verdict.new(answer: Number, problem: Problem, setting: Rule) -> Verdict {
 
 fn slip_behind(answer: Number, problem: Problem, setting: Rule) -> Slip {
   count = problem.number_count()
-  if setting.steps_from(problem.answer()) <= count.setting_tolerance { return :reading }
+  if setting.steps_from(problem.truth().value) <= count.setting_tolerance { return :reading }
   if problem is :root(radicand) {
     other_root = Problem.root(radicand.times(Number(10, 0))).truth()
     if grade.judge_digits(answer.digits, other_root, count) is not :misread { return :wrong_half }

@@ -23,7 +23,7 @@ const key_rows = 2
 // A longer answer scrolls.
 const answer_columns = 14
 
-// The blank columns between a graded answer and the true one.
+// The blank columns between a graded answer and the true value.
 const answer_gap = 3
 
 const frame_time = 30ms
@@ -105,13 +105,13 @@ fn lens(app: App) {
   })
 }
 
-// The longest chain and its true answer take 53 columns. To keep them whole, the line spreads into
+// The longest chain and its true value take 53 columns. To keep them whole, the line spreads into
 // the margins, then closes the gap, and only then scrolls more of what was typed.
 fn question(app: App, columns: Size) {
   is_graded = app.round.verdict is not none
   label = "{app.round_number}. "
   asked = "{app.round.problem} = "
-  ending = if is_graded { "Answer: {app.round.problem.answer().rounded(4)}" } else { "_" }
+  ending = if is_graded { "Answer: {app.round.problem.truth().value.rounded(4)}" } else { "_" }
 
   room = columns - label.size - asked.char_count() - ending.size
   shown = scrolled(app.round.typed, min(answer_columns, room - 1))
@@ -161,7 +161,7 @@ fn feedback(app: App, verdict: Verdict) {
   problem = app.round.problem
   line([
     reading,
-    Run { text: "  {advice.on_reading(verdict, problem.answer(), problem.number_count())}" },
+    Run { text: "  {advice.on_reading(verdict, problem.truth().value, problem.number_count())}" },
     Run { text: "   Time {times.minutes_and_seconds(app.round.seconds())}" },
   ])
   line([decimal, Run { text: "  {advice.on_decimal(verdict.grade)}" }])

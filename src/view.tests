@@ -84,7 +84,7 @@ test "no chain, nor its keys or its replay, is cut short on the smallest screen"
       desk.press("r")
       expect desk.below_question()[1..] == [move.action, move.reason]
       expect desk.screen().contains("{problem} = 1.234567 ") and not desk.screen().contains("…")
-      expect desk.screen().contains(" Answer: {problem.answer().rounded(4)}\n")
+      expect desk.screen().contains(" Answer: {problem.truth().value.rounded(4)}\n")
     }
 
     desk.press("\r")
