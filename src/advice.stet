@@ -1,6 +1,6 @@
 // The words that the learner is given before and after answering. Each line fits in 66 columns.
 import ./grade { Grade, NumberCount }
-import ./number { Number }
+import ./number { Number, Refusal }
 import ./problem { Problem }
 import ./verdict { Slip, Verdict }
 
@@ -23,12 +23,9 @@ pub table method(problem: Problem) -> [Str; 2] {
   ]
 }
 
-pub fn on_refusal(typed: Str) -> Str {
-  if typed.count(".") > 1 or typed.bytes.any(byte => byte is not '0'..='9' | '.') {
-    return "Use only digits and one decimal point."
-  }
-
-  "Type your answer first, as a number above zero."
+pub table on_refusal(refusal: Refusal) -> Str {
+  :not_a_numeral  => "Use only digits and one decimal point."
+  :not_above_zero => "Type your answer first, as a number above zero."
 }
 
 pub fn on_reading(verdict: Verdict, truth: Number, count: NumberCount) -> Text {

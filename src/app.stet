@@ -6,7 +6,7 @@ import random { Rng }
 import ./coach { Coach }
 import ./exact { is_numeral, value_of }
 import ./grade
-import ./number
+import ./number { Refusal }
 import ./problem { Kind, Problem, Sort, Zone }
 import ./replay { Replay }
 import ./rule { Part, Rule }
@@ -21,8 +21,8 @@ pub data Round {
   problem: Problem,
   setting: Rule = Rule {},
   typed: Text = "",
-  // Whether Enter was pressed on `typed` as it stands, and found no number to grade.
-  was_refused: Bool = false,
+  // Why `typed` wasn't graded, if it has been submitted as it stands.
+  refusal: Refusal? = none,
   time_worked: Duration = 0s,
   verdict: Verdict? = none,
   replay: Replay? = none,
@@ -144,11 +144,11 @@ pub fn App.type_char(edit self, char: Char) {
 
   if @round.verdict is not none { return }
   @round.typed.push_char(char)
-  @round.was_refused = false
+  @round.refusal = none
 }
 
 pub fn App.erase_char(edit self) {
-  if @round.verdict is none and @round.typed.pop() is not none { @round.was_refused = false }
+  if @round.verdict is none and @round.typed.pop() is not none { @round.refusal = none }
 }
 
 pub fn App.submit(edit self) {
@@ -157,14 +157,15 @@ pub fn App.submit(edit self) {
     == (is_numeral(@round.typed) and value_of(@round.typed).whole > 0)
   claim @round.typed == old @round.typed and @round.problem == old @round.problem
 
-  // Anything else is refused, and that's all that changes.
+  // Anything else is refused for the right reason, and that's all that changes.
   claim if @round.verdict is none {
-    identical(self, App { ..old self, round: Round { ..old @round, was_refused: true } })
+    refusal: Refusal = if is_numeral(@round.typed) { :not_above_zero } else { :not_a_numeral }
+    identical(self, App { ..old self, round: Round { ..old @round, refusal } })
   }
 
   if @round.verdict is not none { return }
-  answer = number.parse(@round.typed) else {
-    @round.was_refused = true
+  answer = number.parse(@round.typed) catch reason {
+    @round.refusal = reason
     return
   }
 

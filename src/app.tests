@@ -83,7 +83,8 @@ test "a chain's point is judged across a power of ten, and a comma is refused at
 
   var app = App.working_on(:chain(chain_of("3.16 × 7.52 ÷ 2.37")))
   app.answer(answer)
-  expect "{app.score}" == score and app.round.was_refused == (answer == "9,99")
+  expect "{app.score}" == score
+  expect app.round.refusal == if answer == "9,99" { Refusal.not_a_numeral } else { none }
 }
 
 test "an answer is kept as it's typed, and can be corrected" {
@@ -97,9 +98,9 @@ test "an answer that's blank or zero isn't graded, and can't be skipped" {
   var app = root_of_40()
   app.answer(each("", ".", "0.0"))
   app.next_problem()
-  expect app.round.was_refused and app.score.answered == 0 and app.round_number == 1
+  expect app.round.refusal == :not_above_zero and app.score.answered == 0 and app.round_number == 1
   app.type_char('6')
-  expect not app.round.was_refused
+  expect app.round.refusal is none
 }
 
 test "a graded answer can't be changed or graded again" {

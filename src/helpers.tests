@@ -6,10 +6,13 @@ import ./solution
 
 pub type Exponent = Int where -12 <= it <= 12
 
-pub fn written(text: Str) -> Number { number.parse(text) else panic("{text} isn't a number") }
+pub fn written(text: Str) -> Number {
+  number.parse(text) catch _ { panic("{text} isn't a number") }
+}
 
 pub fn chain_of(text: Str) -> Chain {
-  Chain { numbers: text.words().filter_map(number.parse), factor_count: text.count("×") + 1 }
+  numbers = text.words().filter(word => word != "×" and word != "÷").map(word => written(word))
+  Chain { numbers, factor_count: text.count("×") + 1 }
 }
 
 // A chain's topic, going by how it's written and by what its replay says.

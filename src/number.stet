@@ -73,21 +73,25 @@ pub fn Number.new(whole: Int, power: Int) -> Number {
   Number { digits, exponent }
 }
 
-// Reads digits with at most one point among them. Returns none for anything else, and for zero.
-pub fn parse(text: Str) -> Number? {
+// Why a text isn't read as a Number. A blank, or a point alone, is a numeral that's worth zero.
+pub type Refusal = not_a_numeral | not_above_zero
+
+// Reads digits with at most one point among them.
+pub fn parse(text: Str) -> Number {
   // Every numeral above zero is read, whatever its length, as its first six significant digits.
-  claim (result is not none) == (is_numeral(text) and value_of(text).whole > 0)
-  claim if result is some(read_as) { read_as.is_cut_from(value_of(text)) }
+  claim succeeds == (is_numeral(text) and value_of(text).whole > 0)
+  claim if succeeds { result.is_cut_from(value_of(text)) }
+  claim (fails Refusal.not_a_numeral) == not is_numeral(text)
 
   (whole, after_point) = text.cut('.')
   fraction = after_point else ""
   written = "{whole}{fraction}"
   proof cut_at_point(text, whole, fraction)
-  if not written.bytes.all(byte => byte.is_digit()) { return none }
+  if not written.bytes.all(byte => byte.is_digit()) { fail Refusal.not_a_numeral }
 
   zeros = written.bytes.find_where(byte => byte != '0') else written.size
   proof leading_zeros_add_nothing(written, zeros)
-  if zeros == written.size { return none }
+  if zeros == written.size { fail Refusal.not_above_zero }
 
   significant = written[zeros..]
   kept = significant.first_bytes(6)
@@ -97,7 +101,8 @@ pub fn parse(text: Str) -> Number? {
   prove 10.power(5) == 100_000 and 10.power(6) == 1_000_000
   prove 0 < value_of_digits(kept, 10) < 10 * one by { cases kept.size }
   prove parsed_int(kept) == value_of_digits(kept, 10)
-  Number(try kept.to_int(), significant.size - kept.size - fraction.size)
+  digits = kept.to_int() else fail Refusal.not_a_numeral
+  Number(digits, significant.size - kept.size - fraction.size)
 }
 
 pub fn Number.times(self, other: Number) -> Number {

@@ -11,8 +11,9 @@ test "a number may be any length" {
   expect parse("0.{"0".repeat(500)}12345678") == Number { digits: 123_456, exponent: -501 }
 }
 
-test "only a number above zero is read" {
-  expect parse(each("", ".", "0", "0.00", "1.2.3", "-1", "+1", "1e3", "1 ", "é")) is none
+test "only a number above zero is read, and a refusal says why" {
+  expect parse(each("", ".", "0", "0.00")) fails :not_above_zero
+  expect parse(each("1.2.3", "-1", "+1", "1e3", "1 ", "é", "0,0")) fails :not_a_numeral
 }
 
 test "a number is written plainly" {

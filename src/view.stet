@@ -138,8 +138,8 @@ fn message(app: App) {
 fn guidance(app: App) {
   for sentence in advice.method(app.round.problem) { ui.label(sentence, style: muted) }
   weak_spots = app.coach.weak_spots(app.round.sort())
-  if app.round.was_refused {
-    ui.label(advice.on_refusal(app.round.typed), style: fair)
+  if app.round.refusal is some(refusal) {
+    ui.label(advice.on_refusal(refusal), style: fair)
   } else if not weak_spots.is_empty() {
     ui.label("Weak spots: {weak_spots.join(", ")}", style: muted)
   }

@@ -75,7 +75,7 @@ test "both Enter keys do the same, and are ignored just when they come too soon"
 
     (round, expected) = (hasty.app.round, calm.app.round)
     expect hasty.app.round_number == calm.app.round_number and hasty.score() == calm.score()
-    expect round.typed == expected.typed and round.was_refused == expected.was_refused
+    expect round.typed == expected.typed and round.refusal == expected.refusal
     expect round.verdict == expected.verdict and round.replay?.at == expected.replay?.at
   }
 }
