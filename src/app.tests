@@ -1,9 +1,7 @@
 import ./advice
 import ./desk { Desk }
-import ./helpers { as_float, chain_of, problems_of_every_kind, topic_of, written }
-import ./number { Number }
-import ./problem { Magnitude, Operation }
-import ./solution
+import ./helpers { as_float, chain_of, kind_of, problems_of_every_kind, proper_setting, written }
+import ./problem { Magnitude }
 import ./verdict { Slip }
 
 fn App.working_on(problem: Problem) -> App {
@@ -156,9 +154,8 @@ test "a chain's hairline is on the answer within a column and a half for each nu
 
 test "a learner who set the rule properly is never blamed for the setting" {
   for problem in problems_of_every_kind() {
-    proper = solution.moves(problem).last() else panic("there's no replay")
     var app = App.working_on(problem)
-    app.round.setting = proper.setting
+    app.round.setting = proper_setting(problem)
     app.answer("{problem.truth().value.times(written("1.05"))}")
     expect app.round.verdict is some(verdict) and verdict.slip == :reading
   }
@@ -220,32 +217,6 @@ test "a learner who misses only index swaps is given mostly those" {
   }
 
   expect 180 < swaps < 250
-}
-
-// What a problem is about, going by its own numbers and not by what the coach asked for.
-fn kind_of(problem: Problem) -> Kind {
-  (operation, first): (Operation, Number) = match problem {
-    :product(a, _) => (:product, a)
-    :quotient(a, _) => (:quotient, a)
-    :root(a) => (:root, a)
-    :chain(chain) => (topic_of(chain), chain.numbers[0])
-  }
-
-  zone: Zone = match problem.truth().value.digits / 100_000 {
-    1 => :low
-    2..=3 => :middle
-    else => :high
-  }
-
-  magnitude: Magnitude = if first.exponent < 0 {
-    :small
-  } else if first.exponent < 2 {
-    :plain
-  } else {
-    :large
-  }
-
-  Kind { operation, zone, magnitude }
 }
 
 test "a learner's weak zone and size of number come up most, and every kind still comes up" {

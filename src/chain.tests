@@ -1,4 +1,4 @@
-import ./helpers { Exponent, as_float, chain_of, written }
+import ./helpers { Exponent, as_float, chain_as_float, chain_of, written }
 import ./number { Digits }
 
 test "a chain is written from left to right, and is worth its exact value" {
@@ -25,11 +25,6 @@ test "no partial result is cut, even one with more than six digits" {
 
 test "the value agrees with floats, worked from left to right" (parts: [(Digits, Exponent); 4]) {
   numbers = parts[..each(3, 4)].map(((digits, exponent)) => Number { digits, exponent })
-  factor_count = each(1..=numbers.size)
-  var value = 1.0
-  for at, part in numbers {
-    value = if at < factor_count { value * as_float(part) } else { value / as_float(part) }
-  }
-
-  expect -1e-12 < value / as_float(Chain { numbers, factor_count }.truth().value) - 1.0 < 1e-5
+  chain = Chain { numbers, factor_count: each(1..=numbers.size) }
+  expect -1e-12 < chain_as_float(chain) / as_float(chain.truth().value) - 1.0 < 1e-5
 }

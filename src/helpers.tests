@@ -2,6 +2,7 @@ import random
 import ./chain { Chain }
 import ./number { Number }
 import ./problem { Kind, Magnitude, Operation, Problem, Zone }
+import ./rule { Rule }
 import ./solution
 
 pub type Exponent = Int where -12 <= it <= 12
@@ -22,7 +23,56 @@ pub fn topic_of(chain: Chain) -> Operation {
   if is_swap { :index_swap } else { :mixed_chain }
 }
 
+pub table operands_of(problem: Problem) -> List<Number> {
+  :product(a, b) or :quotient(a, b) => [a, b]
+  :root(a)                          => [a]
+  :chain(chain)                     => chain.numbers
+}
+
+// What a problem is about, going by its own numbers and not by what the coach asked for.
+pub fn kind_of(problem: Problem) -> Kind {
+  operation: Operation = match problem {
+    :product(_, _) => :product
+    :quotient(_, _) => :quotient
+    :root(_) => :root
+    :chain(chain) => topic_of(chain)
+  }
+
+  zone: Zone = match problem.truth().value.digits / 100_000 {
+    1 => :low
+    2..=3 => :middle
+    else => :high
+  }
+
+  first = operands_of(problem)[0]
+  magnitude: Magnitude = if first.exponent < 0 {
+    :small
+  } else if first.exponent < 2 {
+    :plain
+  } else {
+    :large
+  }
+
+  Kind { operation, zone, magnitude }
+}
+
+// The rule as the replay leaves it.
+pub fn proper_setting(problem: Problem) -> Rule {
+  last = solution.moves(problem).last() else panic("there's no replay")
+  last.setting
+}
+
 pub fn as_float(value: Number) -> F64 { F64(value.digits) * 10.0.powi(value.exponent - 5) }
+
+// Works a chain out from left to right, and not as one fraction.
+pub fn chain_as_float(chain: Chain) -> F64 {
+  var value = 1.0
+  for at, part in chain.numbers {
+    value = if at < chain.factor_count { value * as_float(part) } else { value / as_float(part) }
+  }
+
+  value
+}
 
 // Twenty problems of each kind, after some whose values are at or near an end of D.
 pub fn problems_of_every_kind() -> List<Problem> {

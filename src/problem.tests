@@ -1,4 +1,4 @@
-import ./helpers { as_float, chain_of, topic_of, written }
+import ./helpers { as_float, chain_of, kind_of, operands_of, topic_of, written }
 
 test "each problem is written with its sign, and has its value" {
   product = Problem.product(written("23.4"), written("0.0317"))
@@ -26,26 +26,9 @@ test "a true value is exact just if nothing was cut from it" {
 test "a problem is of the kind that was asked for" (kind: Kind, seed: u32) {
   var rng = random.new(seed)
   problem = kind.draw(edit rng)
-  (operation, operands): (Operation, List<Number>) = match problem {
-    :product(a, b) => (:product, [a, b])
-    :quotient(a, b) => (:quotient, [a, b])
-    :root(a) => (:root, [a])
-    :chain(chain) => (topic_of(chain), chain.numbers)
-  }
-
-  expect operation == kind.operation
-  expect operands.all(operand => operand.rounded(3) == operand and operand.digits != 100_000)
-  expect match kind.zone {
-    :low => problem.truth().value.digits is 100_000..=199_999
-    :middle => problem.truth().value.digits is 200_000..=399_999
-    :high => problem.truth().value.digits is 400_000..=999_999
-  }
-
-  expect match kind.magnitude {
-    :plain => operands[0].exponent is 0..=1
-    :large => operands[0].exponent >= 2
-    :small => operands[0].exponent < 0
-  }
+  expect kind_of(problem) == kind
+  expect operands_of(problem)
+    .all(operand => operand.rounded(3) == operand and operand.digits != 100_000)
 }
 
 // About one pair in 600 would have the same digits, so a few generated problems never show it.

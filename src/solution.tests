@@ -1,6 +1,6 @@
 import random
 import ./grade { Grade, NumberCount }
-import ./helpers { as_float, chain_of, problems_of_every_kind, written }
+import ./helpers { as_float, chain_as_float, chain_of, problems_of_every_kind, written }
 import ./problem { Kind }
 
 fn script(problem: Problem) -> List<Text> {
@@ -333,13 +333,11 @@ fn expect_good_guide(chain: Chain) {
   rough = chain_of(sum)
   expect rough.factor_count == chain.factor_count and rough.numbers.size == chain.numbers.size
 
-  var exact = 1.0
   for at, part in rough.numbers {
     expect part == chain.numbers[at].rounded(1) or part == chain.numbers[at].rounded(2)
-    exact = if at < rough.factor_count { exact * as_float(part) } else { exact / as_float(part) }
   }
 
-  truth = as_float(chain.truth().value)
+  (exact, truth) = (chain_as_float(rough), as_float(chain.truth().value))
   expect (shown / exact - 1.0).abs() < 0.05
   expect [shown, exact].all(value => truth / 3.0 <= value <= truth * 3.0)
 }

@@ -1,7 +1,7 @@
 // What's shown once an answer is graded: the true value, the marks and the blame for a miss.
 import extra/tui { Color }
 import ../desk { Desk }
-import ../solution
+import ../helpers { proper_setting }
 
 test "the answer and the readings are shown only after Enter" {
   var desk = Desk()
@@ -87,9 +87,9 @@ test "what's said of the hairline goes by where it was" {
   )
 
   var desk = Desk.working_on(each("×", "÷", "√"))
-  proper = solution.moves(desk.app.round.problem).last() else panic("there's no replay")
-  desk.app.push(:slide, proper.setting.slide)
-  desk.app.push(:cursor, proper.setting.cursor + steps_out)
+  proper = proper_setting(desk.app.round.problem)
+  desk.app.push(:slide, proper.slide)
+  desk.app.push(:cursor, proper.cursor + steps_out)
   desk.answer_times(factor)
   expect desk.below_question()[2] == said
 }

@@ -1,7 +1,7 @@
 // Which weak spots are named after a miss.
 import ../desk { Desk }
+import ../helpers { proper_setting }
 import ../problem { Sort }
-import ../solution
 
 test "Enter moves on to the next problem, and the weak spots are named" {
   var desk = Desk()
@@ -54,9 +54,9 @@ test "a chain's topic is named only during a chain, and an operation only during
 test "after a chain, a part of D is named just when I was told to count the ticks again" {
   var desk = Desk(seed: each(1..=4), sort: :chain)
   missed = desk.app.round.kind
-  proper = solution.moves(desk.app.round.problem).last() else panic("there's no replay")
+  proper = proper_setting(desk.app.round.problem)
   is_set = each(true, false)
-  if is_set { desk.app.push(:cursor, proper.setting.cursor) }
+  if is_set { desk.app.push(:cursor, proper.cursor) }
   desk.answer_times(each("1.015", "1.3"))
   expect desk.screen().contains("count the ticks again") == is_set
   desk.move_on()
