@@ -26,14 +26,30 @@ table tick_row(scale: Scale) -> Int {
   :d => 5
 }
 
+// Where a scale should be drawn: the column of its left index, and how many columns long it is.
+data Span { start: F64, columns: F64 }
+
+fn slide_offset(setting: Rule, scale: Scale) -> Int {
+  if scale is :c { setting.slide } else { 0 }
+}
+
+fn span_in_lens(setting: Rule, scale: Scale, columns: Int) -> Span {
+  Span { start: F64(columns / 2 - setting.cursor + slide_offset(setting, scale)), columns: 2000.0 }
+}
+
+fn span_in_whole(setting: Rule, scale: Scale, columns: Int) -> Span {
+  length = F64(columns - 8)
+  Span { start: 4.0 + F64(slide_offset(setting, scale)) / 2000.0 * length, columns: length }
+}
+
 // Works from powers where the drawing works from logarithms: a column has to have a tick exactly if
 // one of the scale's values lies between the values at that column's two edges.
-fn expect_true_ticks(frame: Frame, scale: Scale, index_column: F64, scale_columns: F64, end: Int) {
-  values = ticks.along(scale, scale_columns / 2000.0).map(tick => tick.value())
+fn expect_true_ticks(frame: Frame, scale: Scale, span: Span, end: Int) {
+  values = ticks.along(scale, span.columns / 2000.0).map(tick => tick.value())
   drawn = row_of(frame, tick_row(scale))
   for column in 2..end {
-    middle = (F64(column) - index_column) / scale_columns * F64(scale.decades)
-    half = 0.5 / scale_columns * F64(scale.decades)
+    middle = (F64(column) - span.start) / span.columns * F64(scale.decades)
+    half = 0.5 / span.columns * F64(scale.decades)
     (low, high) = (10.0.pow(middle - half), 10.0.pow(middle + half))
 
     // A value that's right on an edge may go to either side.
@@ -46,19 +62,18 @@ fn expect_true_ticks(frame: Frame, scale: Scale, index_column: F64, scale_column
 }
 
 test "magnified ticks sit at their logarithms" (slide: Offset, cursor: Position, columns: Width) {
-  frame = lens(Rule { slide, cursor }, columns)
+  setting = Rule { slide, cursor }
+  frame = lens(setting, columns)
   for scale in Scale.all {
-    index_column = columns / 2 - cursor + (if scale is :c { slide } else { 0 })
-    expect_true_ticks(frame, scale, F64(index_column), 2000.0, columns - 1)
+    expect_true_ticks(frame, scale, span_in_lens(setting, scale, columns), columns - 1)
   }
 }
 
 test "the whole rule's ticks sit at their logarithms" (slide: Offset, columns: Width) {
-  frame = whole(Rule { slide }, columns)
-  scale_columns = F64(columns - 8)
+  setting = Rule { slide }
+  frame = whole(setting, columns)
   for scale in Scale.all {
-    shift = if scale is :c { F64(slide) / 2000.0 * scale_columns } else { 0.0 }
-    expect_true_ticks(frame, scale, 4.0 + shift, scale_columns, columns)
+    expect_true_ticks(frame, scale, span_in_whole(setting, scale, columns), columns)
   }
 }
 
@@ -120,11 +135,11 @@ fn labels_of(frame: Frame, scale: Scale) -> List<Label> {
 }
 
 // Takes each label at its word: it has to be on a long tick, at the logarithm of what it says.
-fn expect_true_labels(frame: Frame, scale: Scale, index_column: F64, scale_columns: F64) {
+fn expect_true_labels(frame: Frame, scale: Scale, span: Span) {
   drawn = row_of(frame, tick_row(scale))
   for label in labels_of(frame, scale) {
     value = label.text.to_float() else panic("{label.text} isn't a number")
-    wanted = index_column + value.log10() / F64(scale.decades) * scale_columns
+    wanted = span.start + value.log10() / F64(scale.decades) * span.columns
     expect (F64(label.column) - wanted).abs() < 0.5 + 1e-9
     expect drawn[label.column] is '┃' | '│'
   }
@@ -144,11 +159,10 @@ test "at every width, the whole rule's ticks and labels sit at their logarithms"
   for columns in widths {
     setting = setting_for(columns)
     frame = whole(setting, columns)
-    scale_columns = F64(columns - 8)
     for scale in Scale.all {
-      shift = if scale is :c { F64(setting.slide) / 2000.0 * scale_columns } else { 0.0 }
-      expect_true_ticks(frame, scale, 4.0 + shift, scale_columns, columns)
-      expect_true_labels(frame, scale, 4.0 + shift, scale_columns)
+      span = span_in_whole(setting, scale, columns)
+      expect_true_ticks(frame, scale, span, columns)
+      expect_true_labels(frame, scale, span)
     }
   }
 }
@@ -171,8 +185,7 @@ test "at every width, the magnified labels sit at their logarithms" {
     setting = setting_for(columns)
     frame = lens(setting, columns)
     for scale in Scale.all {
-      index_column = columns / 2 - setting.cursor + (if scale is :c { setting.slide } else { 0 })
-      expect_true_labels(frame, scale, F64(index_column), 2000.0)
+      expect_true_labels(frame, scale, span_in_lens(setting, scale, columns))
     }
 
     expect not labels_of(frame, :a).is_empty() and not labels_of(frame, :d).is_empty()
