@@ -35,21 +35,22 @@ type Action =
 // The first row that matches wins. An event with no action goes on to the library, which quits at
 // Ctrl-C and suspends at Ctrl-Z.
 table action_for(stage: Stage, event: Event) -> Action? {
-  :too_small            | :key(:char('q'), :plain)                 => :quit
-  :too_small            | _                                        => none
-  :asking_to_quit       | :key(:char('y' | 'Y'), :plain)           => :quit
-  :asking_to_quit       | :key(:char('n' | 'N') | :escape, :plain) => :go_on
-  :asking_to_quit       | _                                        => none
-  _                     | :key(:char('q'), :plain)                 => :ask_to_quit
-  :answering            | :key(:enter, :plain)                     => :submit
-  :answering            | :key(:backspace, :plain)                 => :erase_char
-  :answering            | _                                        => movement(event) else typing(event)
-  :graded or :replaying | :key(:enter, :plain)                     => :next_problem
-  :graded or :replaying | :key(:char('c'), :plain)                 => :switch_sort
-  :graded or :replaying | :key(:char('r'), :plain)                 => :step_replay
-  :graded               | _                                        => movement(event)
-  :replaying            | :key(:escape, :plain)                    => :stop_replay
-  :replaying            | _                                        => none
+  :too_small            | :key(:char('q'), :plain)       => :quit
+  :too_small            | _                              => none
+  :asking_to_quit       | :key(:char('y' | 'Y'), :plain) => :quit
+  :asking_to_quit       | :key(:char('n' | 'N'), :plain) => :go_on
+  :asking_to_quit       | :key(:escape, :plain)          => :go_on
+  :asking_to_quit       | _                              => none
+  _                     | :key(:char('q'), :plain)       => :ask_to_quit
+  :answering            | :key(:enter, :plain)           => :submit
+  :answering            | :key(:backspace, :plain)       => :erase_char
+  :answering            | _                              => movement(event) else typing(event)
+  :graded or :replaying | :key(:enter, :plain)           => :next_problem
+  :graded or :replaying | :key(:char('c'), :plain)       => :switch_sort
+  :graded or :replaying | :key(:char('r'), :plain)       => :step_replay
+  :graded               | _                              => movement(event)
+  :replaying            | :key(:escape, :plain)          => :stop_replay
+  :replaying            | _                              => none
 }
 
 table movement(event: Event) -> Action? {
