@@ -1,23 +1,44 @@
 # Slide Rule Practice
 
-A terminal trainer for the slide rule. It sets you products, quotients, square roots and chains, and
-grades your reading of the scale and your decimal point separately. Problems lean toward what you
-miss.
+This program teaches you to use a slide rule, on one that's drawn in your terminal. It sets you
+products, quotients, square roots and chains of several numbers. You set the rule, read off the
+digits and place the decimal point, and it marks the reading and the point separately. It can then
+replay the proper setting, and it gives you more of what you miss.
+
+## Try it
+
+In a terminal of at least 68 columns and 22 rows, run:
 
     stet build
-    tmp/main
+    tmp/main --seed 3
 
-It needs 68 columns and 22 rows. The A, C and D scales stretch across the terminal, and below them
-is a magnified view of what's under the hairline, divided like a ten-inch rule. This is 2 × 3:
+The A, C and D scales stretch across the screen. Below them is a magnified view of what's under the
+hairline, divided like a ten-inch rule, and below that is the first problem, √11.4.
 
-    ╭─ magnified ─────────────────────▼────────────────────────────────╮
-    │A       34           35          36          37          38       │
-    │  ╷     │      ╷     │     ╷     │     ╷     │     ╷     │    ╷   │
-    │C  2.9                           3                           3.1  │
-    │    │     ╷     ╷     ╷    ╷     │     ╷     ╷    ╷     ╷     │   │
-    │    │      ╵       │      ╵      │       ╵      │      ╵      │   │
-    │D  5.8            5.9            6             6.1           6.2  │
-    ╰─────────────────────────────────▲────────────────────────────────╯
+1. Press `L` ten times, `l` five times and `k` seven times, to put the hairline over 11.4 on A.
+2. Read D under the hairline. It's just short of the tick for 3.38.
+3. Type `3.38` and press Enter. You earn both marks, and see how long you took:
+
+```text
+╭─ magnified ─────────────────────▼────────────────────────────────╮
+│A                11              ┊                     12         │
+│ ╷       ╷       │       ╷       ╷      ╷       ╷      │      ╷   │
+│C           3.3                  ┊    3.4                      3.5│
+│  ╷     ╷    │    ╷    ╷     ╷   ┊╷    │    ╷    ╷    ╷    ╷    │ │
+│  ╵     ╵    │    ╵    ╵     ╵   ┊╵    │    ╵    ╵    ╵    ╵    │ │
+│D           3.3                  ┊    3.4                      3.5│
+╰─────────────────────────────────▲─ A 11.4  C 3.38  D 3.38 ───────╯
+ 1. √11.4 = 3.38   Answer: 3.376
+ ✓ Reading  good, 0.1% high   Time 0:12
+ ✓ Decimal  the point is in the right place
+```
+
+Now press `r` to see the proper setting, Enter for the next problem, or `q` and then `y` to quit.
+
+For everyday practice, run `tmp/main` alone, which sets different problems each time. `--seed N`
+starts the random choice from the integer N, so that you can have the same problems again. They stay
+the same only while your marks and mistakes do, since those steer the choice. `--chains` starts with
+a chain.
 
 ## Keys
 
@@ -26,33 +47,69 @@ is a magnified view of what's under the hairline, divided like a ten-inch rule. 
 | the slide | `s` `d` | `a` `f` | `A` `F` |
 | the cursor | `j` `k`, or ← → | `h` `l`, or Shift with ← → | `H` `L` |
 
-Type the answer with its decimal point, and press Enter. Then `r` replays the proper setting, one
-move for each press, and Esc goes back to your own. Enter brings the next problem, and `c` does too,
-but switches between single problems and chains. To quit, press `q` and then `y`. To go on instead,
-press `n` or Esc. Any other key changes nothing, and the question stays. Ctrl-C quits at once, and
-Ctrl-Z suspends.
+Type your answer with its decimal point, and press Enter to have it graded. After that, `r` replays
+the proper setting, one move for each press, and Esc goes back to your own. Enter brings the next
+problem, and `c` does too, but switches between single problems and chains. You can't skip or replay
+a problem before it's graded.
+
+To quit, press `q` and then `y`. To go on instead, press `n` or Esc. Any other key changes nothing,
+and the question stays. Ctrl-C quits at once, and Ctrl-Z suspends.
 
 The number pad's Enter works as the main one does. So that a doubled Enter can't take your marks
 away unseen, either is ignored if it comes less than 0.3 seconds after the last Enter that counted,
 with no other key between them.
 
-An answer can have only digits and one decimal point. A comma is the point for some people and marks
-thousands for others, so the program doesn't guess. If the answer has anything else, as `3,38` and
-`3.38x10^2` do, Enter refuses it at no cost, and leaves it for you to correct with Backspace. A
-character outside ASCII shows as `?`.
+## Answers
+
+An answer has to be above zero, and can have only digits and one decimal point. A comma is the point
+for some people and marks thousands for others, so the program doesn't guess. Enter refuses anything
+else, such as a blank, `3,38` or `3.38x10^2`, at no cost, and leaves it for you to correct with
+Backspace.
 
 The space and the letters a to z, in either case, never reach the answer, except for `e`, `E`, `x`
 and `X`. Nor does pasted text, or a key that prints nothing, such as Tab or one with Ctrl or Alt.
-Every other character goes in.
+Every other character goes in, and one outside ASCII shows as `?`.
 
-To try it, run `tmp/main --seed 3`, which begins with √11.4. Press `L` ten times, `l` five times and
-`k` seven times to put the hairline over 11.4 on A. Read D, type `3.38` and press Enter.
+## Marks
+
+Each answer can earn two marks, and the top of the screen keeps the score of each.
+
+- **Reading.** You get a full mark for digits within 0.6%, which is five magnified columns, and half
+  a mark within 2%. Each setting adds error, so the full mark allows 0.8% for a chain of three
+  numbers, and 1.0% for four. An answer that's right at a limit earns its mark. Only its first six
+  significant digits are graded, and where you put the point makes no difference.
+- **Decimal.** You get a mark if the point is in the right place for the digits that you read. So
+  9.99 for 10.01 earns both marks, and 99.9 earns only the one for reading. However wrong the digits
+  are, the point is right if the answer is within a factor of two of the true one, or if it has the
+  same order of magnitude and is out by less than five times. So 2.00 for 6.32, from the wrong half
+  of A, loses only the reading mark. For 10.5, 49 earns the decimal mark and 4.9 doesn't.
+
+## Weak spots
+
+A weak spot is a topic that you've been missing lately. Each problem has one topic from each of
+three groups:
+
+| Group | Its topics | What counts against it |
+|-|-|-|
+| The operation | products, quotients and square roots, or for a chain, pure chains, mixed chains and index swaps | anything less than both marks in full |
+| The part of D where the result is read | 1–2, 2–4 and 4–10 | a miss after which you're told to count the ticks again |
+| The size of the first number | plain, large and small | a wrong decimal point |
+
+A topic comes up more often after a miss, and less often again as you get it right, but none ever
+stops coming up. If a miss is put down to the hairline or to the wrong half of A, no part of D gets
+weaker or stronger. Single problems and chains have their own operations, and share the other
+groups.
+
+While you answer, a line such as "Weak spots: square roots, reading 2–4" names the weakest topic of
+each group, unless it's going well. The operation that it names is of the sort that you're working
+on. Weak spots aren't saved between runs.
 
 ## Chains
 
-A chain has three or four numbers, with every × before every ÷, such as 2.5 × 4.8 ÷ 1.5. Run
-`tmp/main --chains` to start with one, or press `c` after a grade or during a replay. Enter then
-brings more of them, and `c` goes back to single problems. Both share one score and one numbering.
+A chain has three or four numbers, with every × before every ÷, such as 2.5 × 4.8 ÷ 1.5. Its value
+is from 0.001 to 1000000. Start with `--chains`, or press `c` after a grade or during a replay.
+Enter then brings more of them, and `c` goes back to single problems. Both sorts share one score and
+one numbering.
 
 The rule carries the result, so you read D only at the end. Put the hairline on the first number on
 D. Then divide and multiply by turns, beginning with a division, and end with whichever numbers
@@ -69,21 +126,8 @@ remain:
 So for 2.5 × 4.8 ÷ 1.5, put the hairline on 2.5 on D, slide 1.5 on C under it, move it to 4.8 on C,
 and read 8-0-0. To place the point, round each number to one digit, or two where that's too rough.
 
-Chains have three weak spots of their own. "Pure chains" have only × or only ÷. "Mixed chains" have
-both, and "index swaps" have both and need a swap. The part of D and the size of the numbers are
-shared with single problems.
-
-## Marks
-
-- **Reading:** a full mark for digits within 0.6%, which is five magnified columns, and half a mark
-  within 2%. Each setting adds error, so the full mark allows 0.8% for a chain of three numbers, and
-  1.0% for four. Only an answer's first six digits are graded, and where you put the point makes no
-  difference.
-- **Decimal:** a mark if the point is in the right place for the digits that you read. So 9.99 for
-  10.01 earns both marks, and 99.9 earns only the one for reading. However wrong the digits are, the
-  point is right if the answer is within a factor of two of the true one, or if it has the same order
-  of magnitude and is out by less than five times. So 2.00 for 6.32, from the wrong half of A, loses
-  only the reading mark. For 10.5, 49 earns the decimal mark and 4.9 doesn't.
+A "pure chain" has only × or only ÷. A "mixed chain" has both, and so does an "index swap", which
+also needs a swap.
 
 ## Times
 
@@ -95,7 +139,7 @@ The time runs from when the problem appears until your answer is graded, so look
 the replay is free. The clock waits at the question about quitting, while the window is too small,
 and while Ctrl-Z has the program suspended. It keeps running while you correct a refused answer.
 
-On leaving, your averages follow the score:
+When you leave, the score is printed if you answered anything, and your averages follow it:
 
     Reading 5/6   Decimal 6/6
     Average time with full marks: single problems 0:42, chains 1:30
@@ -104,85 +148,54 @@ Only problems that earned both the full reading mark and the decimal mark count.
 mean of the times that you were shown, with any part of a second dropped. A sort with no such
 problem is left out, and if neither has one, so is the line. Times aren't saved between runs.
 
-## How far it's checked
+## What's proved
 
-These rules are proved of the code behind the screen. What each key or option does, and what the
-screen shows, are only tested.
+These rules are proved of the code behind the screen, for every input. The proofs don't rule out a
+crash, except in the replay's arithmetic. The program checks as it runs that the cursor and slide
+are on the rule, and that no number overflows.
 
-- **Your answer.** Any number above zero, in digits with at most one point, is graded. It's read as
-  its first six significant digits, with the point where you put it. Anything else is refused, and
-  your answer, the problem, your setting, the scores and the weak spots stay as they were. Which
-  keys reach the answer is only tested.
-- **The true answer** is the exact product, quotient, root or value of the whole chain, cut off after
-  six significant digits. Every grade compares your six digits with those, for the problem that was
-  set.
-- **Earning marks.** An answer within 0.6% of the exact one earns both marks, or within 0.8% for a
-  chain of three numbers and 1.0% for four. One within 2% earns at least half the reading mark. One
-  within a factor of two earns the decimal mark, even across a power of ten.
-- **Missing marks.** Digits that are past a reading limit miss that mark. If the exact answer has
-  more than six digits, the limit may be up to 0.001% wider, on either side. An answer that's out by
-  more than a factor of five never earns the decimal mark. Between two and five, who earns it is
-  only tested.
-- **The two marks are separate.** Moving your point never changes your reading mark, and changes how
-  far out the point is by just as many places.
-- **The scores** start at zero, and rise only when an answer is graded, by exactly the marks that it
-  earned. A problem stays until it's graded, counts once, and has no replay before its grade.
-- **Single problems or chains.** A session starts with the sort that you ask for, and the next
-  problem is of the same sort. Switching does nothing before a grade, and brings the other sort
-  after one.
-- **The question about quitting** changes nothing else, either when it's asked or when it's taken
-  away.
-- **A doubled Enter.** An Enter is ignored just when it's less than 0.3 seconds after the last one
-  that counted, with no other key noticed between them. Noticing the keys, and that nothing acts on
-  an ignored Enter, are only tested.
-- **A problem's time** starts at zero and gains just the time that passes. It stands still after the
-  grade, at the question about quitting, and while the window is too small. Reading the clock,
-  noticing the window's size and the wait under Ctrl-Z are only tested.
-- **Time changes nothing else.** Grading an answer and choosing the next problem give the same marks,
-  weak spots and problem however long you took. That your keys take no account of the time, apart
-  from a doubled Enter, is only tested.
-- **Each average** is the mean, rounded down, of the whole seconds of just that sort's problems with
-  both full marks. A time below the average never raises it, and one above never lowers it.
-- **A problem's numbers and its answer** are turned into text with no change of value. Where they're
-  rounded, it's to the nearest, with halves up. Writing out percentages and times is only tested.
-- **The replay's arithmetic.** From two places on the scales, the setting that's worked out for a
-  product or quotient stays on the rule. Its hairline is at their sum or difference, give or take
-  the length of a scale. A multiplication just after a division stays on the rule too, and swaps the
-  index only if the number is past an end of D. The rest of the replay is only tested: finding the
-  places, making those settings into moves, and all of a square root.
-- **Weak spots.** A grade changes the weights of only its problem's three topics: up for a miss and
-  down for a success, until a fixed limit. A part of D gains weight only from a miss that's put down
-  to your reading, and loses it only for a full reading mark. No topic has less than an eleventh of
-  the weight in its group of three. What a miss is put down to, the words for that, and that
-  problems are drawn by those weights are only tested.
+- **Your answer** is graded if it's a number above zero, as its first six significant digits with
+  the point where you put it. Anything else is refused, and changes nothing but the message.
+- **The true value** that it's graded against is the problem's exact value, cut off after six
+  significant digits. It and the problem's numbers are written out with no change of value, or
+  rounded to the nearest.
+- **The reading mark** follows the limits above, which may be up to 0.001% wider where the exact
+  value has more than six digits. Moving your point never changes it.
+- **The decimal mark** is earned within a factor of two, and never beyond a factor of five. Moving
+  your point changes how far out it is by just as many places.
+- **The scores** rise only at a grade, by exactly the marks that you earned. A problem stays until
+  it's graded, counts once, and has no replay before then.
+- **The sort,** single problems or chains, starts as you ask and carries on to the next problem.
+  Switching does nothing before a grade, and brings the other sort after one.
+- **Weak spots** move only at a grade, and only the topics that the problem was chosen for: up for a
+  miss and down for a success, until a limit. A part of D gains weight only from a miss that's put
+  down to your reading. No topic has less than an eleventh of its group's weight.
+- **A problem's time** starts at zero and gains just the time that passes, but stands still after
+  the grade, at the question about quitting and in a window that's too small. Grading and choosing
+  the next problem take no account of it. Each average follows the rule above.
+- **The question about quitting** changes nothing else, whether it's asked or taken away.
+- **An Enter** is ignored just when it comes less than 0.3 seconds after the last that counted, with
+  no other key noticed between them.
+- **The replay's arithmetic** turns two places on the scales into a setting that stays on the rule,
+  with the hairline at their sum or difference, give or take a scale's length. After a division, it
+  swaps the index only for a number that's past an end of D.
 
-The proofs don't rule out a crash, except in the replay's arithmetic. The program checks as it runs
-that the cursor and slide are on the rule, and that no count or exponent overflows.
+## What's only tested
 
-Only tested:
-- The logarithms. The whole rule's ticks and both views' labels are checked at every width from 68
-  to 400 and at four wider ones, each at one setting. Both views' ticks are also checked at generated
-  settings. A simulated learner who sees only the screen earns full marks on 120 single problems
-  and 120 chains.
-- That the proper setting earns the reading mark, even a column out. This is tried for every pair of
-  three-digit numbers, and every root. For chains, a true reading at each step of D is tried
-  against answers that are a column and a half away for each number.
-- The replay's moves and words. On 550 single problems and 548 chains, doing what the words say
-  gives the setting that's shown and the right answer, and the estimate is true and good enough to
-  place the point. A chain's replay sets only its own numbers, in the order above, and reads only at
-  the end. Its estimate is also tried on every mix of nine numbers that round badly.
-- The method that's shown, and that the percentage error is true and agrees with the mark.
-- What's said about the hairline after a miss, at each column near the answer on those problems.
-- That the hairline can be seen and hides nothing, by the contrast of the standard 256 colors. With
-  16, which depend on the terminal's theme, it's only checked that the colors differ. With none, the
-  hairline shows only by its pointers and where it crosses a blank.
-- That a problem is of the kind that was chosen, that a chain's answer is from 0.001 to 1000000,
-  and that weak spots come up more often.
-- That the longest chain, its answer, the keys and the replay fit in 68 columns and 22 rows.
-- That the printed averages agree with the times on the screen, in generated sessions, and that the
-  time fits beside the longest words about a reading. The wait under Ctrl-Z is tried on the built
-  program.
-- The keys, and that the screen shows the session's own rule, marks and score. Generated runs of keys
-  are typed as answers and compared with a plain model. Every ASCII key, and generated runs of them,
-  are tried at the question about quitting. Generated runs with both Enter keys and short pauses
-  are compared with a learner who takes their time.
+- **The keys, the options and the screen.** That includes which keys reach the answer, that an
+  ignored Enter does nothing, that no other key depends on the time, and that everything fits in 68
+  by 22.
+- **The logarithms.** The whole rule's ticks and both views' labels are checked at every width from
+  68 to 400, each at one setting, and both views' ticks at generated settings.
+- **The hairline** can be seen and hides nothing, by its contrast in 256 colors. With 16, it's only
+  checked that the colors differ. With none, it shows only by its pointers and on blanks.
+- **A careful reading earns full marks.** A simulated learner who sees only the screen earns them on
+  240 problems. The proper setting is tried for every pair of three-digit numbers and every root,
+  and a chain's allowance at every step of D.
+- **The rest of the replay,** which is finding the places, the moves, their words, the guide to the
+  point and all of a square root, is tried on about 1100 problems.
+- **What you're told** of the method, the percentage error and the blame for a miss is true.
+- **The decimal mark** follows its rule for an answer that's out by two to five times.
+- **The choice of problems** follows the weights, and gives one of the kind that was chosen.
+- **The clock** is read properly, and waits under Ctrl-Z and when the window shrinks. The times are
+  written out properly.
