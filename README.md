@@ -167,9 +167,9 @@ are on the rule, and that no number overflows.
   it's graded, counts once, and has no replay before then.
 - **The sort,** single problems or chains, starts as you ask and carries on to the next problem.
   Switching does nothing before a grade, and brings the other sort after one.
-- **Weak spots** move only at a grade, and only the topics that the problem was chosen for: up for a
-  miss and down for a success, until a limit. A part of D gains weight only from a miss that's put
-  down to your reading. No topic has less than an eleventh of its group's weight.
+- **Weak spots** change only at a grade, and only for the topics that the problem was chosen for. A
+  miss adds weight and a success takes it away, until a limit, and a part of D gains weight only
+  from a miss that's put down to your reading. No topic has less than an eleventh of its group's.
 - **A problem's time** starts at zero and gains just the time that passes, but stands still after
   the grade, at the question about quitting and in a window that's too small. Grading and choosing
   the next problem take no account of it. Each average follows the rule above.
